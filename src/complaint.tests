@@ -1,0 +1,29 @@
+fn word(text: Str, take marks: List<Text>) -> Word { Word { text, marks } }
+
+fn sample_words() -> List<Word> {
+  [
+    word("never", [""]),
+    word("say", ["", "", ""]),
+    word("you", ["", "", "", ""]),
+    word("will", ["", "", "", ""]),
+    word("go", [".", ".", ".", "?", "!"]),
+    word("éclairs", ["", ""]),
+    word("help", [".", "."]),
+  ]
+}
+
+test "each stop has its own punctuation and capitals" {
+  complaint = Complaint.of(sample_words()) else panic("the sample is a complaint")
+  expect complaint.text(0) == "Never say you will go. Éclairs help."
+  expect complaint.text(1) == "Say you will go. Éclairs help."
+  expect complaint.text(2) == "Say you will go."
+  expect complaint.text(3) == "You will go?"
+  expect complaint.text(4) == "Go!"
+  expect complaint.version(3) == ["you", "will", "go"]
+  expect complaint.dropped(2) == ["éclairs", "help"]
+}
+
+test "a complaint has to lose a word at every stop, and keep one" {
+  height = each(1..=5)
+  expect Complaint.of(sample_words().filter(word => word.marks.size != height)) is none
+}
