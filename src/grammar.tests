@@ -1,6 +1,31 @@
 import ./plot { Landing }
 
-test "an exchange can open in at least two ways for each landing" {
+test "every landing is used" {
   landing = each(Landing.all)
-  expect openers.count(plot => plot.landing == landing) >= 2
+  expect (openers + replies + bystanders).any(plot => plot.landing == landing)
+}
+
+test "whichever way an exchange opens, it could have got there by another road" {
+  for opener in openers {
+    expect openers.count(plot => plot.landing == opener.landing) >= 2
+  }
+}
+
+test "every opener has several replies, and every reply has several bystanders" {
+  for opener in openers {
+    expect replies.count(plot => plot.answers.has(opener.landing)) >= 3
+  }
+
+  for reply in replies {
+    expect bystanders.count(plot => plot.answers.has(reply.landing)) >= 2
+  }
+}
+
+test "every reply and bystander answers things that can be said" {
+  for (responses, causes) in [(replies, openers), (bystanders, replies)] {
+    for response in responses {
+      expect not response.answers.is_empty()
+      expect response.answers.all(landing => causes.any(plot => plot.landing == landing))
+    }
+  }
 }

@@ -18,6 +18,30 @@ pub table Landing | description: Str {
   conspiracy      | "a conspiracy"
   kinship         | "a family matter"
   farewell        | "a farewell"
+  acceptance      | "an acceptance"
+  refusal         | "a refusal"
+  terms           | "hard bargaining"
+  requital        | "love returned"
+  flirtation      | "open flirtation"
+  reproach        | "a reproach"
+  forgiveness     | "a pardon"
+  knowing         | "a knowing look"
+  vengeance       | "swift justice"
+  defiance        | "sheer defiance"
+  gift            | "a gift"
+  secret          | "a guilty secret"
+  gratitude       | "gratitude"
+  comfort         | "a kind word"
+  reunion         | "a reunion"
+  plea            | "a plea"
+  jealousy        | "naked jealousy"
+  objection       | "an objection"
+  opportunism     | "shameless opportunism"
+  discretion      | "a blind eye"
+  encouragement   | "encouragement"
+  tears           | "tears"
+  retreat         | "a hasty retreat"
+  blessing        | "a sort of blessing"
 }
 
 // `answers` lists the landings that this plot's last rung makes sense as a response to.
