@@ -29,3 +29,29 @@ test "every reply and bystander answers things that can be said" {
     }
   }
 }
+
+test "a voice's own openers land where there's a reply waiting" {
+  for voice in voices {
+    for own in voice.openers { expect openers.any(plot => plot.landing == own.landing) }
+  }
+}
+
+test "every voice fills the same slots, with words that no other voice uses" {
+  var heard = Set<Text>()
+  for voice in voices {
+    expect voice.lexicon.keys() == ["bad", "vile", "dear", "now", "fool", "form"]
+    for _, phrases in voice.lexicon {
+      for phrase in phrases { expect heard.add(phrase) }
+    }
+  }
+}
+
+test "every grievance names the possession, and insults it" {
+  for possession in possessions {
+    expect possession.lexicon.keys() == ["harmed", "handle"]
+    for grievance in possession.grievances {
+      ground = grievance.tokens.map(token => token.text).join(" ")
+      expect ground.contains("your \{vile} {possession.name}")
+    }
+  }
+}

@@ -28,6 +28,28 @@ fn attach(edit entries: List<Entry>, line: Str) {
   attach(edit entries[entries.size - 1].children, line[2..])
 }
 
+// Returns what's listed under the child that has this heading.
+pub fn Entry.section(self, heading: Str) -> [Entry] {
+  child = @children.first_where(each => each.text == heading)
+    else fail Mistake { line: @text, problem: "has no {heading}" }
+
+  child.children
+}
+
+// Lists of interchangeable phrases, by name.
+pub type Lexicon = Map<Text, List<Text>>
+
+// Collects the children of the form `name = phrase | phrase`. A name may have several lines.
+pub fn Entry.lexicon(self) -> Lexicon {
+  var lexicon = Lexicon()
+  for child in @children {
+    (name, some(phrases)) = child.text.cut_text(" = ") else continue
+    for phrase in phrases.split('|') { lexicon.get_or_insert(name, []).push(phrase.trim()) }
+  }
+
+  lexicon
+}
+
 // Returns each way from this entry down to one that has no children.
 pub fn Entry.paths(self) -> List<List<Text>> {
   if @children.is_empty() { return [[@text]] }
@@ -48,6 +70,13 @@ test "an outline forks where it's indented alike" {
   expect entries.size == 2
   expect entries[0].paths() == [["a", "b", "c"], ["a", "d"]]
   expect entries[1].paths() == [["e"]]
+}
+
+test "an entry can have a lexicon and sections" {
+  entry = parse("goose\n  bad = loud | very wet\n  bad = cross\n  deeds\n    honk")[0]
+  expect entry.lexicon() == Map.of_pairs([("bad", ["loud", "very wet", "cross"])])
+  expect entry.section("deeds") == [Entry { text: "honk" }]
+  expect entry.section("virtues") fails Mistake { .. }
 }
 
 test "odd or skipped indentation is a mistake" {
