@@ -6,11 +6,21 @@ import ./plot { Plot }
 pub data Voice { description: Text, lexicon: Lexicon, boasts: List<Ladder>, openers: List<Plot> }
 pub data Possession { name: Text, lexicon: Lexicon, grievances: List<Ladder> }
 
+pub data Retorts {
+  authorities: List<Text>,
+  first: List<Ladder>,
+  replying: List<Ladder>,
+  butting_in: List<Ladder>,
+  changing_the_subject: List<Ladder>,
+}
+
 const openers_file: [u8] = embed "../grammar/openers.txt"
 const replies_file: [u8] = embed "../grammar/replies.txt"
 const bystanders_file: [u8] = embed "../grammar/bystanders.txt"
 const voices_file: [u8] = embed "../grammar/voices.txt"
 const possessions_file: [u8] = embed "../grammar/possessions.txt"
+const retorts_file: [u8] = embed "../grammar/retorts.txt"
+const phrases_file: [u8] = embed "../grammar/phrases.txt"
 
 pub const openers: List<Plot> = read_file(openers_file, entries => plot.parse_all(entries))
 pub const replies: List<Plot> = read_file(replies_file, entries => plot.parse_all(entries))
@@ -19,6 +29,9 @@ pub const voices: List<Voice> = read_file(voices_file, entries => entries.map(re
 
 pub const possessions: List<Possession> =
   read_file(possessions_file, entries => entries.map(read_possession))
+
+pub const retorts: Retorts = read_file(retorts_file, entries => read_retorts(entries[0]))
+pub const phrases: Lexicon = read_file(phrases_file, entries => entries[0].lexicon())
 
 fn read_voice(entry: Entry) -> Voice {
   Voice {
@@ -34,6 +47,16 @@ fn read_possession(entry: Entry) -> Possession {
     name: entry.text,
     lexicon: entry.lexicon(),
     grievances: ladder.parse_all(entry.section("grievances")),
+  }
+}
+
+fn read_retorts(entry: Entry) -> Retorts {
+  Retorts {
+    authorities: entry.lexicon()["authority"],
+    first: ladder.parse_all(entry.section("first")),
+    replying: ladder.parse_all(entry.section("replying")),
+    butting_in: ladder.parse_all(entry.section("butting in")),
+    changing_the_subject: ladder.parse_all(entry.section("changing the subject")),
   }
 }
 

@@ -40,8 +40,8 @@ test "every voice fills the same slots, with words that no other voice uses" {
   var heard = Set<Text>()
   for voice in voices {
     expect voice.lexicon.keys() == ["bad", "vile", "dear", "now", "fool", "form"]
-    for _, phrases in voice.lexicon {
-      for phrase in phrases { expect heard.add(phrase) }
+    for _, choices in voice.lexicon {
+      for phrase in choices { expect heard.add(phrase) }
     }
   }
 }
@@ -50,8 +50,7 @@ test "every grievance names the possession, and insults it" {
   for possession in possessions {
     expect possession.lexicon.keys() == ["harmed", "handle"]
     for grievance in possession.grievances {
-      ground = grievance.tokens.map(token => token.text).join(" ")
-      expect ground.contains("your \{vile} {possession.name}")
+      expect grievance.first_rung().contains("your \{vile} {possession.name}")
     }
   }
 }

@@ -71,6 +71,9 @@ pub fn parse_all(entries: [Entry]) -> List<Ladder> {
   entries.flat_map(entry => entry.paths()).map(rungs => Ladder.parse(rungs))
 }
 
+// Ladders that fork from the same sentence have this in common.
+pub fn Ladder.first_rung(self) -> Text { @tokens.map(token => token.text).join(" ") }
+
 // Returns the same ladder, but staying on one rung for two stops.
 pub fn Ladder.lingering(self, rung: Size) -> Ladder {
   require rung < @rungs

@@ -1,0 +1,71 @@
+type CarSize = Int where 2 <= it <= 18
+
+fn quarrel_of(size: Size, seed: Int) -> List<Passenger> {
+  var dealer = Dealer.new(seed)
+  compose(List.filled_by(size, at => "Rider{at}"), edit dealer)
+}
+
+fn plots_landing_like(passenger: Passenger) -> List<Plot> {
+  (grammar.replies + grammar.bystanders).filter(plot => plot.landing == passenger.landing)
+}
+
+test "on the ground, each complaint is about somebody else's possession" (
+  size: CarSize,
+  seed: Int,
+) {
+  passengers = quarrel_of(size, seed)
+  for speaker in passengers {
+    target = passengers.first_where(each => each.name == speaker.addressee) else panic("nobody")
+    expect target.name != speaker.name
+    expect speaker.complaint.text(0).contains(target.possession)
+  }
+}
+
+test "each complaint quotes the last one's insult, and goes over its head" (
+  size: CarSize,
+  seed: Int,
+) {
+  ranks = grammar.retorts.authorities + ["Court 1", "Court 2", "Court 3", "Court 4"]
+  passengers = quarrel_of(size, seed)
+  var last_rank = -1, last_insults = List<Text>()
+  for speaker in passengers {
+    text = speaker.complaint.text(0).lower_ascii()
+    rank = ranks.find_last_where(each => text.contains(each.lower_ascii())) else panic("no appeal")
+    expect rank > last_rank
+    if last_rank >= 0 {
+      expect text.contains(ranks[last_rank].lower_ascii())
+      expect last_insults.any(insult => text.contains(insult))
+    }
+
+    voice = grammar.voices.first_where(each => each.description == speaker.voice) else panic("mute")
+    last_insults = voice.lexicon["vile"].filter(insult => text.contains("your {insult}"))
+    last_rank = rank
+  }
+}
+
+test "at the top, whoever addresses the last speaker answers them" (size: CarSize, seed: Int) {
+  passengers = quarrel_of(size, seed)
+  expect passengers[0].addressee == "Rider1" and passengers[1].addressee == "Rider0"
+  for at in 1..size {
+    if passengers[at].addressee != passengers[at - 1].name { continue }
+    expect plots_landing_like(passengers[at])
+      .any(plot => plot.answers.has(passengers[at - 1].landing))
+  }
+}
+
+test "a dozen passengers have a dozen voices and possessions" (seed: Int) {
+  passengers = quarrel_of(12, seed)
+  expect Set.of(passengers.map(each => each.voice)).size == 12
+  expect Set.of(passengers.map(each => each.possession)).size == 12
+}
+
+test "rides reach every landing, and no landing crowds out the rest" {
+  var landings = List<Landing>()
+  for seed in 0..300 {
+    landings.append(quarrel_of(5, seed).map(each => each.landing))
+  }
+
+  for landing in Landing.all {
+    expect 0 < landings.count(each => each == landing) < landings.size / 10
+  }
+}
