@@ -1,0 +1,47 @@
+// Lays out what the player reads. Each function returns whole lines, without the last newline.
+import unicode
+import unicode/wrapping
+import ./complaint { Stop }
+import ./quarrel { Passenger }
+
+const width = 78
+
+// The gravity is what a passenger would feel at that height, over the equator.
+table station(stop: Stop) -> Str {
+  0 => "GROUND LEVEL, gravity 100%"
+  1 => "STOP 1: HABERDASHERY, 1,000 km, gravity 75%"
+  2 => "STOP 2: LOST PROPERTY, 2,600 km, gravity 50%"
+  3 => "STOP 3: THE TEA ROOMS, 6,300 km, gravity 25%"
+  4 => "THE TOP, 35,786 km, gravity 0%"
+}
+
+// Wraps at spaces. A word that's wider than the screen gets a line of its own.
+pub fn paragraph(text: Str, indent: Str = "") -> Text {
+  rows =
+    wrapping.at_spaces(text, F64(width - indent.size), word => F64(unicode.display_width(word)))
+  rows.map(row => "{indent}{row}").join("\n")
+}
+
+pub fn steward_says(speech: Str) -> Text { paragraph("STEWARD: {speech}") }
+
+pub fn banner(title: Str) -> Text { "== {title} ".pad_end(width, '=') }
+
+fn with_article(noun: Str) -> Text {
+  if noun.first_bytes(1) is "a" | "e" | "i" | "o" | "u" { "an {noun}" } else { "a {noun}" }
+}
+
+// The whole quarrel, as it stands at one stop.
+pub fn quarrel(passengers: [Passenger], stop: Stop) -> Text {
+  var blocks: List<Text> = [banner(station(stop))]
+  for passenger in passengers {
+    heading = if stop == 0 {
+      "{passenger.name}, {passenger.voice} with {with_article(passenger.possession)}, to {passenger.addressee}:"
+    } else {
+      "{passenger.name}, to {passenger.addressee}:"
+    }
+
+    blocks.push("{heading}\n{paragraph(passenger.complaint.text(stop), indent: "    ")}")
+  }
+
+  blocks.join("\n\n")
+}
