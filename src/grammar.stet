@@ -14,6 +14,9 @@ pub data Retorts {
   changing_the_subject: List<Ladder>,
 }
 
+// Sentences, by the heading that they're listed under.
+pub type Sections = Map<Text, List<Ladder>>
+
 const openers_file: [u8] = embed "../grammar/openers.txt"
 const replies_file: [u8] = embed "../grammar/replies.txt"
 const bystanders_file: [u8] = embed "../grammar/bystanders.txt"
@@ -21,6 +24,7 @@ const voices_file: [u8] = embed "../grammar/voices.txt"
 const possessions_file: [u8] = embed "../grammar/possessions.txt"
 const retorts_file: [u8] = embed "../grammar/retorts.txt"
 const phrases_file: [u8] = embed "../grammar/phrases.txt"
+const steward_file: [u8] = embed "../grammar/steward.txt"
 
 pub const openers: List<Plot> = read_file(openers_file, entries => plot.parse_all(entries))
 pub const replies: List<Plot> = read_file(replies_file, entries => plot.parse_all(entries))
@@ -32,6 +36,7 @@ pub const possessions: List<Possession> =
 
 pub const retorts: Retorts = read_file(retorts_file, entries => read_retorts(entries[0]))
 pub const phrases: Lexicon = read_file(phrases_file, entries => entries[0].lexicon())
+pub const commentary: Sections = read_file(steward_file, entries => read_sections(entries[0]))
 
 fn read_voice(entry: Entry) -> Voice {
   Voice {
@@ -58,6 +63,10 @@ fn read_retorts(entry: Entry) -> Retorts {
     butting_in: ladder.parse_all(entry.section("butting in")),
     changing_the_subject: ladder.parse_all(entry.section("changing the subject")),
   }
+}
+
+fn read_sections(entry: Entry) -> Sections {
+  Map.of_pairs(entry.children.map(child => (child.text, ladder.parse_all(child.children))))
 }
 
 fn read_file<T: Owned>(file: [u8], parse: fn([Entry]) -> T fails outline.Mistake) -> T {

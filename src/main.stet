@@ -6,6 +6,7 @@ import ./dealer { Dealer }
 import ./quarrel
 import ./roster { Roster }
 import ./screen
+import ./steward
 
 // Passengers on a space elevator complain, until only what they really meant is left.
 data Options {
@@ -48,10 +49,33 @@ fn board(edit input: io.Reader, edit dealer: Dealer) -> Roster {
 
   strangers = roster.make_up_numbers(edit dealer.rng)
   if not strangers.is_empty() {
-    show(screen.steward_says("We can't go up half empty. In you get: {strangers.join(", ")}."))
+    show(screen.steward_says("We can't go up half empty. In you get: {steward.listed(strangers)}."))
   }
 
   roster
+}
+
+// Returns the seat of the passenger that the player backs.
+fn take_bet(roster: Roster, edit input: io.Reader, edit dealer: Dealer) -> Size {
+  // This is drawn even if it isn't needed, so that how the bet is placed doesn't change the ride.
+  tip = dealer.rng.below(roster.names.size)
+  Console.print(
+    screen.steward_says(
+      "Who will end up with the fewest words? The stake is one barley sugar. Give me a name or a "
+        + "number, or a blank line for my tip."
+    )
+  )
+
+  loop {
+    line = listen(edit input)
+    if line.is_empty() { return tip }
+    if roster.find(line) is some(seat) { return seat }
+    Console.print(
+      screen.steward_says(
+        "Not a runner, I'm afraid. A name from the card, or a number from 1 to {roster.names.size}."
+      )
+    )
+  }
 }
 
 fn ride(ticket: Int) {
@@ -60,12 +84,19 @@ fn ride(ticket: Int) {
   roster = board(edit input, edit dealer)
   passengers = quarrel.compose(roster.names, edit dealer)
   show(screen.quarrel(passengers, 0))
+  show(screen.race_card(passengers))
+  backed = take_bet(roster, edit input, edit dealer)
+  show(screen.steward_says("One barley sugar on {roster.names[backed]}. Going up!"))
 
   for stop in 1..=top {
     Console.print("(Press Enter to go up.)")
     _ = listen(edit input)
     show(screen.quarrel(passengers, stop))
+    show(screen.steward_says(steward.commentary(passengers, stop, backed, edit dealer)))
+    show(screen.standings(passengers, stop, backed))
   }
+
+  show(screen.steward_says(steward.verdict(passengers, backed)))
 }
 
 fn main() -> u8 {

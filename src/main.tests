@@ -29,10 +29,17 @@ test "a name that's taken is turned away" with scenarios {
   })
 }
 
+test "the steward asks again until the bet is on a runner" with scenarios {
+  with_program(() => {
+    output = play(1, "Ann, Bo\n\nCy\n3\nbo\n")
+    expect output.count("Not a runner") == 2 and output.contains("You backed Bo")
+  })
+}
+
 test "the car waits at each stop, and quit leaves it" with scenarios {
   with_program(() => {
-    output = play(1, "Ann, Bo\n\n\nQuit\n")
-    expect output.contains("== GROUND LEVEL") and not output.contains("== STOP 2")
+    output = play(1, "Ann, Bo\n\nAnn\n\nQuit\n")
+    expect output.contains("== STOP 1") and not output.contains("== STOP 2")
     expect output.ends_with("It is a long one.\n")
   })
 }

@@ -36,6 +36,13 @@ pub fn Roster.board(edit self, line: Str) -> List<Text> {
   refused
 }
 
+// Finds a passenger by name, or else by the number on the card, which counts from 1.
+pub fn Roster.find(self, typed: Str) -> Size? {
+  if @seats.get(unicode.name_key(tidy(typed))) is some(seat) { return seat }
+  number = try typed.to_int()
+  if 1 <= number <= @names.size { number - 1 } else { none }
+}
+
 // It takes two to quarrel. Returns the strangers who had to be added.
 pub fn Roster.make_up_numbers(edit self, edit rng: random.Rng) -> List<Text> {
   named = @names.size
@@ -52,6 +59,13 @@ test "names are tidied, and each boards once" {
   expect roster.board("  Lady \t Crumb ,, Bo,\u{1b}[2J").is_empty()
   expect roster.board("BO, Zoë, lady crumb") == ["BO", "lady crumb"]
   expect roster.names == ["Lady Crumb", "Bo", "\u{fffd}[2J", "Zoë"]
+}
+
+test "a passenger is found by name before number" {
+  var roster = Roster.new()
+  _ = roster.board("Lady Crumb, Bo, 1")
+  expect ["lady  CRUMB", "2", "1", "3"].map(typed => roster.find(typed)) == [0, 1, 2, 2]
+  expect roster.find(each("0", "4", "-1", "Lady", "99999999999999999999")) is none
 }
 
 test "strangers only board when there's nobody to quarrel with" (seed: Int) {

@@ -1,8 +1,10 @@
 // Lays out what the player reads. Each function returns whole lines, without the last newline.
 import unicode
 import unicode/wrapping
-import ./complaint { Stop }
+import ./complaint { Stop, top }
 import ./quarrel { Passenger }
+import ./race
+import ./steward
 
 const width = 78
 
@@ -44,4 +46,32 @@ pub fn quarrel(passengers: [Passenger], stop: Stop) -> Text {
   }
 
   blocks.join("\n\n")
+}
+
+fn indented_table(rows: [List<Text>], alignments: [unicode.Align]) -> Text {
+  unicode.format_table(rows, alignments).lines().map(line => "    {line}").join("\n")
+}
+
+// The runners and their odds, in the order of their seats.
+pub fn race_card(passengers: [Passenger]) -> Text {
+  var rows = List<List<Text>>()
+  for runner in race.standings(passengers, 0).sorted_by(runner => runner.seat) {
+    words = runner.words.with_noun("word", "words")
+    rows.push(["{runner.seat + 1}.", passengers[runner.seat].name, words, "{runner.odds()} to 1"])
+  }
+
+  indented_table(rows, [:right, :left, :right, :right])
+}
+
+pub fn standings(passengers: [Passenger], stop: Stop, backed: Size) -> Text {
+  var rows = List<List<Text>>()
+  for runner in race.standings(passengers, stop) {
+    passenger = passengers[runner.seat]
+    var row: List<Text> = [steward.ordinal(runner.place), passenger.name, "{runner.words}"]
+    if stop == top { row.push(passenger.landing.description) }
+    if runner.seat == backed { row.push("<- your bet") }
+    rows.push(row)
+  }
+
+  indented_table(rows, [:right, :left, :right])
 }

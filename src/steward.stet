@@ -1,0 +1,117 @@
+// The steward calls the standings like a horse race.
+import ./complaint { UpperStop, punctuate, top }
+import ./dealer { Dealer }
+import ./grammar
+import ./ladder { Slots }
+import ./quarrel { Passenger }
+import ./race { Runner }
+
+// Something worth saying: a section of grammar/steward.txt, who it's about, and their figures.
+data Remark { topic: Text, seats: List<Size>, words: Int = 0, place: Int = 0 }
+
+pub fn commentary(
+  passengers: [Passenger],
+  stop: UpperStop,
+  backed: Size,
+  edit dealer: Dealer,
+) -> Text {
+  before = race.standings(passengers, stop - 1)
+  now = race.standings(passengers, stop)
+  var sentences = List<Text>()
+  for remark in remarks(before, now, stop, backed) {
+    sentences.push(say(remark, passengers, edit dealer))
+  }
+
+  sentences.join(" ")
+}
+
+fn remarks(before: [Runner], now: [Runner], stop: UpperStop, backed: Size) -> List<Remark> {
+  var said: List<Remark> = [Remark { topic: "stop {stop}", seats: [backed] }]
+  leaders = seats_in_place(now, 1)
+  if stop == top {
+    topic = if leaders.size == 1 { "wins" } else { "dead heat" }
+    return said + [Remark { topic, seats: leaders, words: now[0].words }]
+  }
+
+  topic = if leaders.size > 1 {
+    "share the lead"
+  } else if leaders == seats_in_place(before, 1) {
+    "keeps the lead"
+  } else {
+    "takes the lead"
+  }
+
+  said.push(Remark { topic, seats: leaders, words: now[0].words })
+
+  was = before.sorted_by(runner => runner.seat)
+  mover = now.max_by(runner => was[runner.seat].words - runner.words) else panic("nobody runs")
+  shed = was[mover.seat].words - mover.words
+  said.push(Remark { topic: "sheds the most", seats: [mover.seat], words: shed })
+
+  last = now[now.size - 1]
+  if last.place == now.size and last.seat != backed and last.seat != mover.seat {
+    said.push(Remark { topic: "trails", seats: [last.seat], words: last.words })
+  }
+
+  place = race.runner_in(now, backed).place
+  said + [Remark { topic: news_of_bet(was[backed].place, place), seats: [backed], place }]
+}
+
+fn seats_in_place(runners: [Runner], place: Int) -> List<Size> {
+  runners.filter(runner => runner.place == place).map(runner => runner.seat)
+}
+
+fn news_of_bet(was: Int, place: Int) -> Str {
+  if place == 1 {
+    "bet leads"
+  } else if place < was {
+    "bet gains"
+  } else if place == was {
+    "bet holds"
+  } else {
+    "bet slips"
+  }
+}
+
+fn say(remark: Remark, passengers: [Passenger], edit dealer: Dealer) -> Text {
+  subject = passengers[remark.seats[0]]
+  var slots = Slots()
+  slots["who"] = listed(remark.seats.map(seat => passengers[seat].name))
+  slots["words"] = remark.words.with_noun("word", "words")
+  slots["place"] = ordinal(remark.place)
+  slots["mine"] = subject.possession
+  slots["landing"] = subject.landing.description
+  slots["form"] = dealer.deal(subject.form, phrase => phrase)
+  punctuate(dealer.ladder(grammar.commentary[remark.topic]).words(slots), 0)
+}
+
+// Settles the bet, which is always one barley sugar.
+pub fn verdict(passengers: [Passenger], backed: Size) -> Text {
+  name = passengers[backed].name
+  if race.wins(passengers, backed) {
+    odds = race.runner_in(race.standings(passengers, 0), backed).odds()
+    "You backed {name}, and you win! Here are {odds} barley sugars and your own back. Catch."
+  } else {
+    place = race.runner_in(race.standings(passengers, top), backed).place
+    "You backed {name}, who came {ordinal(place)}. I have already eaten your barley sugar."
+  }
+}
+
+pub fn listed(names: [Text]) -> Text {
+  require names.size > 0
+
+  last = names[names.size - 1]
+  if names.size == 1 { last } else { "{names[..names.size - 1].join(", ")} and {last}" }
+}
+
+pub fn ordinal(place: Int) -> Text {
+  suffix = match place % 10 {
+    _ if place % 100 is 11..=13 => "th"
+    1 => "st"
+    2 => "nd"
+    3 => "rd"
+    else => "th"
+  }
+
+  "{place}{suffix}"
+}
