@@ -25,7 +25,7 @@ steward
     {who} has found a gap, and goes clear with just {words}!
   keeps the lead
     still {who}, {who} from the front with {words}!
-    {who} will not be caught, and leads on {words}!
+    no catching {who} yet, out in front on {words}!
     it's {who} making all the running at {words}!
   share the lead
     nothing between {who}, neck and neck on {words}!

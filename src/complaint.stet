@@ -30,11 +30,31 @@ fn surviving(words: [Word], stop: Stop) -> List<Text> {
   words.filter(word => word.marks.size > stop).map(word => word.text)
 }
 
+fn fallen_between(words: [Word], low: Stop, high: Stop) -> List<Text> {
+  words.filter(word => low < word.marks.size <= high).map(word => word.text)
+}
+
 pub fn Complaint.version(self, stop: Stop) -> List<Text> { surviving(@words, stop) }
 
 // Returns the words that are lost on the way up to this stop from the one below.
 pub fn Complaint.dropped(self, stop: UpperStop) -> List<Text> {
-  @words.filter(word => word.marks.size == stop).map(word => word.text)
+  fallen_between(@words, stop - 1, stop)
+}
+
+// Returns the words that don't reach the top.
+pub fn Complaint.all_dropped(self) -> List<Text> {
+  claim every text: Text {
+    result.count_of(text) == @version(0).count_of(text) - @version(top).count_of(text)
+  }
+
+  prove every text: Text {
+    fallen_between(@words, 0, top).count_of(text)
+      == @version(0).count_of(text) - @version(top).count_of(text)
+  } by {
+    every_word_stays_or_falls(@words, 0, top, text)
+  }
+
+  fallen_between(@words, 0, top)
 }
 
 pub fn Complaint.text(self, stop: Stop) -> Text { punctuate(@words, stop) }
@@ -70,7 +90,7 @@ pub proof fn climbing_only_removes_words(complaint: Complaint, stop: UpperStop) 
   claim 0 < complaint.version(stop).size < complaint.version(stop - 1).size
 
   survivors_keep_their_order(complaint.words, stop)
-  every_word_stays_or_falls(complaint.words, stop, "")
+  every_word_stays_or_falls(complaint.words, stop - 1, stop, "")
 }
 
 proof fn survivors_keep_their_order(words: [Word], stop: UpperStop) {
@@ -87,17 +107,19 @@ pub proof fn dropped_words_really_fell(complaint: Complaint, stop: UpperStop, te
   claim complaint.dropped(stop).count_of(text)
     == complaint.version(stop - 1).count_of(text) - complaint.version(stop).count_of(text)
 
-  every_word_stays_or_falls(complaint.words, stop, text)
+  every_word_stays_or_falls(complaint.words, stop - 1, stop, text)
 }
 
-proof fn every_word_stays_or_falls(words: [Word], stop: UpperStop, text: Text) {
-  spec below = words.filter(word => word.marks.size > stop - 1).map(word => word.text)
-  spec above = words.filter(word => word.marks.size > stop).map(word => word.text)
-  spec fallen = words.filter(word => word.marks.size == stop).map(word => word.text)
+proof fn every_word_stays_or_falls(words: [Word], low: Stop, high: Stop, text: Text) {
+  require low <= high
+
+  spec below = words.filter(word => word.marks.size > low).map(word => word.text)
+  spec above = words.filter(word => word.marks.size > high).map(word => word.text)
+  spec fallen = words.filter(word => low < word.marks.size <= high).map(word => word.text)
   claim below.size == above.size + fallen.size
   claim below.count_of(text) == above.count_of(text) + fallen.count_of(text)
 
   if words.size > 0 {
-    every_word_stays_or_falls(words[..words.size - 1], stop, text)
+    every_word_stays_or_falls(words[..words.size - 1], low, high, text)
   }
 }

@@ -25,6 +25,7 @@ const possessions_file: [u8] = embed "../grammar/possessions.txt"
 const retorts_file: [u8] = embed "../grammar/retorts.txt"
 const phrases_file: [u8] = embed "../grammar/phrases.txt"
 const steward_file: [u8] = embed "../grammar/steward.txt"
+const cabin_file: [u8] = embed "../grammar/cabin.txt"
 
 pub const openers: List<Plot> = read_file(openers_file, entries => plot.parse_all(entries))
 pub const replies: List<Plot> = read_file(replies_file, entries => plot.parse_all(entries))
@@ -37,6 +38,7 @@ pub const possessions: List<Possession> =
 pub const retorts: Retorts = read_file(retorts_file, entries => read_retorts(entries[0]))
 pub const phrases: Lexicon = read_file(phrases_file, entries => entries[0].lexicon())
 pub const commentary: Sections = read_file(steward_file, entries => read_sections(entries[0]))
+pub const cabin: Sections = read_file(cabin_file, entries => read_sections(entries[0]))
 
 fn read_voice(entry: Entry) -> Voice {
   Voice {

@@ -1,6 +1,7 @@
 // The conversation with the player. This is the only module that reads or prints.
 import cli
 import io
+import ./cabin
 import ./complaint { top }
 import ./dealer { Dealer }
 import ./quarrel
@@ -92,6 +93,8 @@ fn ride(ticket: Int) {
     Console.print("(Press Enter to go up.)")
     _ = listen(edit input)
     show(screen.quarrel(passengers, stop))
+    view = cabin.view(passengers, stop, edit dealer)
+    show(screen.drifting(view, edit dealer.rng))
     show(screen.steward_says(steward.commentary(passengers, stop, backed, edit dealer)))
     show(screen.standings(passengers, stop, backed))
   }

@@ -1,6 +1,8 @@
 // Lays out what the player reads. Each function returns whole lines, without the last newline.
+import random
 import unicode
 import unicode/wrapping
+import ./cabin
 import ./complaint { Stop, top }
 import ./quarrel { Passenger }
 import ./race
@@ -46,6 +48,22 @@ pub fn quarrel(passengers: [Passenger], stop: Stop) -> Text {
   }
 
   blocks.join("\n\n")
+}
+
+// Scatters the words in view across a few lines.
+pub fn drifting(view: cabin.View, edit rng: random.Rng) -> Text {
+  var rows = List<Text>(), row = ""
+  for word in view.words {
+    gap = " ".repeat(rng.between(3, 16))
+    if not row.is_empty() and unicode.display_width("{row}{gap}{word}") > width {
+      rows.push(replace(edit row, ""))
+    }
+
+    row.add("{gap}{word}")
+  }
+
+  rows.push(row)
+  "{paragraph("{view.total} words are adrift. {view.sighting}")}\n\n{rows.join("\n")}"
 }
 
 fn indented_table(rows: [List<Text>], alignments: [unicode.Align]) -> Text {

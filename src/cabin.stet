@@ -1,0 +1,71 @@
+// The dropped words, which drift about the cabin.
+import unicode
+import ./complaint { UpperStop, punctuate, top }
+import ./dealer { Dealer }
+import ./grammar
+import ./ladder { Slots }
+import ./quarrel { Passenger }
+
+// A glimpse of the words that have just been dropped.
+pub data View { total: Int, words: List<Text>, sighting: Text }
+
+const words_in_view = 12
+
+fn dropped_at(passengers: [Passenger], stop: UpperStop) -> List<Text> {
+  passengers.flat_map(passenger => passenger.complaint.dropped(stop))
+}
+
+// Returns every word that has been dropped by the top.
+pub fn adrift(passengers: [Passenger]) -> List<Text> {
+  claim every text: Text {
+    result.count_of(text) == passengers.sum(passenger => times_dropped(passenger, text))
+  }
+
+  var words = List<Text>()
+  for at, passenger in passengers {
+    invariant every text: Text {
+      words.count_of(text) == passengers[..at].sum(each => times_dropped(each, text))
+    }
+
+    words.append(passenger.complaint.all_dropped())
+  }
+
+  words
+}
+
+// How many more times a word is in the complaint on the ground than at the top.
+pub spec fn times_dropped(passenger: Passenger, text: Text) -> Int {
+  passenger.complaint.version(0).count_of(text) - passenger.complaint.version(top).count_of(text)
+}
+
+pub fn view(passengers: [Passenger], stop: UpperStop, edit dealer: Dealer) -> View {
+  var total = 0
+  for below in 1..=stop { total += dropped_at(passengers, below).size }
+
+  // The long words catch the eye.
+  var words = Set.of(dropped_at(passengers, stop)).keys()
+  dealer.rng.shuffle(edit words)
+  words.sort_by(word => unicode.grapheme_count(word) < 5)
+  words.truncate(words_in_view)
+
+  bystander = passengers[dealer.rng.below(passengers.size)]
+  var slots = Slots()
+  slots["word"] = "\"{words[0]}\""
+  slots["who"] = bystander.name
+  slots["mine"] = bystander.possession
+  sighting = punctuate(dealer.ladder(grammar.cabin["sightings"]).words(slots), 0)
+  dealer.rng.shuffle(edit words)
+  View { total, words, sighting }
+}
+
+test "only words that have just fallen are in view, and all are counted" (
+  seed: Int,
+  stop: UpperStop,
+) {
+  var dealer = Dealer.new(seed)
+  passengers = quarrel.compose(["Ann", "Bo", "Cy"], edit dealer)
+  glimpse = view(passengers, stop, edit dealer)
+  expect glimpse.words.all(word => passengers.any(each => each.complaint.dropped(stop).has(word)))
+  expect glimpse.total
+    == passengers.sum(each => each.complaint.version(0).size - each.complaint.version(stop).size)
+}
