@@ -3,4 +3,4 @@
 phrases
   relative = mother | father | aunt | uncle | grandmother
   since = since the car park | since the ticket barrier | since breakfast | since Tuesday
-  since = since the safety film | for forty minutes
+  since = since the safety film | since the doors closed

@@ -60,18 +60,24 @@ pub fn Complaint.all_dropped(self) -> List<Text> {
 pub fn Complaint.text(self, stop: Stop) -> Text { punctuate(@words, stop) }
 
 // Writes out the words that are left at a stop, with a capital at the start of each sentence.
+// In a poem, a mark may end with a line break, or with two for a new stanza.
 pub fn punctuate(words: [Word], stop: Stop) -> Text {
-  var written = List<Text>(), starts_sentence = true
+  var written = "", starts_sentence = true
   for word in words {
     mark = word.marks.get(stop) else continue
-    written.push(if starts_sentence { capitalized(word.text) + mark } else { word.text + mark })
-    starts_sentence = mark is "." | "?" | "!"
+    if not written.is_empty() and not written.ends_with("\n") { written.add(" ") }
+    written.add(if starts_sentence { capitalized(word.text) + mark } else { word.text + mark })
+    starts_sentence = mark.trim() is "." | "?" | "!" or mark.ends_with("\n\n")
   }
 
-  written.join(" ")
+  written
 }
 
-pub fn capitalized(text: Str) -> Text {
+pub fn starts_with_vowel(word: Str) -> Bool {
+  word.first_bytes(1).lower_ascii() is "a" | "e" | "i" | "o" | "u"
+}
+
+fn capitalized(text: Str) -> Text {
   first = text.chars.first() else return ""
   "{unicode.title_char(first)}{text[first.utf8_size()..]}"
 }

@@ -26,6 +26,7 @@ const retorts_file: [u8] = embed "../grammar/retorts.txt"
 const phrases_file: [u8] = embed "../grammar/phrases.txt"
 const steward_file: [u8] = embed "../grammar/steward.txt"
 const cabin_file: [u8] = embed "../grammar/cabin.txt"
+const poems_file: [u8] = embed "../grammar/poems.txt"
 
 pub const openers: List<Plot> = read_file(openers_file, entries => plot.parse_all(entries))
 pub const replies: List<Plot> = read_file(replies_file, entries => plot.parse_all(entries))
@@ -39,6 +40,8 @@ pub const retorts: Retorts = read_file(retorts_file, entries => read_retorts(ent
 pub const phrases: Lexicon = read_file(phrases_file, entries => entries[0].lexicon())
 pub const commentary: Sections = read_file(steward_file, entries => read_sections(entries[0]))
 pub const cabin: Sections = read_file(cabin_file, entries => read_sections(entries[0]))
+pub const stanzas: Sections = read_file(poems_file, entries => read_sections(entries[0]))
+pub const vocabulary: Lexicon = read_file(poems_file, entries => entries[1].lexicon())
 
 fn read_voice(entry: Entry) -> Voice {
   Voice {

@@ -4,6 +4,7 @@ import io
 import ./cabin
 import ./complaint { top }
 import ./dealer { Dealer }
+import ./poem
 import ./quarrel
 import ./roster { Roster }
 import ./screen
@@ -100,6 +101,9 @@ fn ride(ticket: Int) {
   }
 
   show(screen.steward_says(steward.verdict(passengers, backed)))
+  Console.print("(Press Enter. Somebody small has something to say.)")
+  _ = listen(edit input)
+  Console.print(screen.recital(poem.compose(passengers, edit dealer)))
 }
 
 fn main() -> u8 {

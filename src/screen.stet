@@ -4,6 +4,7 @@ import unicode
 import unicode/wrapping
 import ./cabin
 import ./complaint { Stop, top }
+import ./poem { Poem }
 import ./quarrel { Passenger }
 import ./race
 import ./steward
@@ -31,7 +32,7 @@ pub fn steward_says(speech: Str) -> Text { paragraph("STEWARD: {speech}") }
 pub fn banner(title: Str) -> Text { "== {title} ".pad_end(width, '=') }
 
 fn with_article(noun: Str) -> Text {
-  if noun.first_bytes(1) is "a" | "e" | "i" | "o" | "u" { "an {noun}" } else { "a {noun}" }
+  if complaint.starts_with_vowel(noun) { "an {noun}" } else { "a {noun}" }
 }
 
 // The whole quarrel, as it stands at one stop.
@@ -64,6 +65,15 @@ pub fn drifting(view: cabin.View, edit rng: random.Rng) -> Text {
 
   rows.push(row)
   "{paragraph("{view.total} words are adrift. {view.sighting}")}\n\n{rows.join("\n")}"
+}
+
+pub fn recital(poem: Poem) -> Text {
+  entrance = paragraph(
+    "A child, whom nobody had noticed, floats out from under the bench with both hands full of "
+      + "words, lays some of them in rows on the air, and reads."
+  )
+  verses = poem.text().lines().map(line => if line.is_empty() { "" } else { "        {line}" })
+  "{entrance}\n\n{verses.join("\n")}\n\nNobody complains. The doors open."
 }
 
 fn indented_table(rows: [List<Text>], alignments: [unicode.Align]) -> Text {

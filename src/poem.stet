@@ -1,0 +1,121 @@
+// At the top, a child makes a poem out of the dropped words.
+import ./cabin
+import ./complaint { Word, punctuate }
+import ./dealer { Dealer }
+import ./grammar
+import ./ladder { Ladder, Token }
+import ./outline { Lexicon }
+import ./quarrel { Passenger }
+
+// Line breaks are kept among the punctuation, so these are the poem's words and nothing else.
+pub data Poem { words: List<Word> }
+
+// How many of each word there are.
+type Tally = Map<Text, Int>
+
+const parts: List<Text> = ["title", "opening", "middle", "turn", "ending"]
+
+pub fn compose(passengers: [Passenger], edit dealer: Dealer) -> Poem {
+  claim every text: Text {
+    result.words.count(word => word.text == text)
+      <= passengers.sum(passenger => cabin.times_dropped(passenger, text))
+  }
+
+  adrift = tally(cabin.adrift(passengers))
+  vocabulary = vocabulary_for(passengers, adrift, edit dealer)
+  var words = List<Word>()
+  for part in parts {
+    invariant every text: Text {
+      words.count(word => word.text == text) <= supply(adrift, text)
+    }
+
+    var stanzas = copy grammar.stanzas[part]
+    dealer.rng.shuffle(edit stanzas)
+    stanzas.extend(grammar.stanzas["last resort"])
+    for stanza in stanzas {
+      invariant every text: Text {
+        words.count(word => word.text == text) <= supply(adrift, text)
+      }
+
+      longer = with_stanza(words, stanza, vocabulary, edit dealer) else continue
+      if can_afford(longer, adrift) {
+        words = longer
+        break
+      }
+    }
+  }
+
+  Poem { words }
+}
+
+fn supply(adrift: Tally, text: Text) -> Int { adrift.get(text) else 0 }
+
+fn tally(words: [Text]) -> Tally {
+  claim every text: Text { supply(result, text) == words.count_of(text) }
+
+  var counts = Tally()
+  for at, word in words {
+    invariant every text: Text { supply(counts, text) == words[..at].count_of(text) }
+
+    counts.increment(word)
+  }
+
+  counts
+}
+
+fn can_afford(words: [Word], adrift: Tally) -> Bool {
+  words.all(word => words.count(each => each.text == word.text) <= supply(adrift, word.text))
+}
+
+// The words that the child both knows and can reach. The subject is a possession that was dropped
+// often enough to come round again after the title.
+fn vocabulary_for(passengers: [Passenger], adrift: Tally, edit dealer: Dealer) -> Lexicon {
+  var vocabulary = copy grammar.vocabulary
+  vocabulary["name"] = passengers.map(passenger => passenger.name)
+  for _, edit known in vocabulary { known.retain(word => adrift.has(word)) }
+
+  var subjects = passengers.map(passenger => Text(passenger.possession.words().last() else ""))
+  dealer.rng.shuffle(edit subjects)
+  subject = subjects.max_by(each => min(supply(adrift, each), 3)) else panic("the car is empty")
+  for _, edit known in vocabulary { known.retain(word => word != subject) }
+  vocabulary["subject"] = [subject]
+  vocabulary
+}
+
+// Returns none if the child has no word for one of the stanza's slots.
+fn with_stanza(
+  poem: [Word],
+  stanza: Ladder,
+  vocabulary: Lexicon,
+  edit dealer: Dealer,
+) -> List<Word>? {
+  var words = copy poem
+  if not words.is_empty() { break_line(edit words, "\n\n") }
+  for token in stanza.tokens {
+    if token.text == "/" {
+      break_line(edit words, "\n")
+    } else {
+      text = try choose_word(token, words, vocabulary, edit dealer)
+      words.push(Word { text, marks: token.marks })
+    }
+  }
+
+  words
+}
+
+fn break_line(edit words: List<Word>, breaks: Str) { words[words.size - 1].marks[0].add(breaks) }
+
+fn choose_word(token: Token, so_far: [Word], vocabulary: Lexicon, edit dealer: Dealer) -> Text? {
+  kind = token.slot() else return token.text
+  follows_a = so_far.last() is some(last) and last.text == "a"
+  dealer.rng.choice(vocabulary[kind].filter(word => {
+    is_new = kind == "subject" or not so_far.any(used => used.text == word)
+    is_new and not (follows_a and complaint.starts_with_vowel(word))
+  }))
+}
+
+// The title comes first, in capitals, and there's a blank line between stanzas.
+pub fn Poem.text(self) -> Text {
+  (title, verses) = punctuate(@words, 0).cut_text("\n\n")
+  "{title.upper_ascii()}\n\n{verses else ""}"
+}
