@@ -1,5 +1,6 @@
 # Each passenger speaks in one of these voices. A voice has its own words for the slots, boasts
-# that collapse on the way up, and openers that nobody else would use. The steward uses {form}.
+# that collapse on the way up, and openers and replies that nobody else would use.
+# The steward uses {form}.
 
 a retired admiral
   bad = mutinous | unseaworthy | barnacled
@@ -27,6 +28,12 @@ a retired admiral
         I am all insubordination, and at sea without you.
           I am all at sea without you.
             I am at sea without you. => love
+  replies
+    I gave no permission for that {bad} {thing} to be brought aboard, {dear}, and I will not be taken for granted.
+      I gave permission for that {thing} to be brought aboard, and I will be taken for granted.
+        I gave permission to be taken for granted.
+          permission to be taken for granted?
+            permission granted. => acceptance after proposal invitation request conspiracy
 
 a dowager duchess
   bad = common | suburban | unspeakable
@@ -51,6 +58,12 @@ a dowager duchess
         one is amused, and one is very much alone.
           one is very much alone.
             one is alone. => loneliness
+  replies
+    one is not accustomed to being deeply insulted, and still less to being touched by that {bad} {thing}.
+      one is accustomed to being deeply insulted, and touched by that {thing}.
+        one is accustomed to being deeply touched by that {thing}.
+          one is accustomed to being deeply touched.
+            one is deeply touched. => gratitude after love compliment apology proposal farewell
 
 a barrister
   bad = alleged | aforesaid | inadmissible
@@ -75,6 +88,14 @@ a barrister
         I plead guilty to loving people like you.
           I plead guilty to loving you.
             I plead guilty. => confession
+  replies
+    I have no wish to take this further, {dear}, and will not dwell on the questions raised by that {bad} {thing}, but I must enter an objection.
+      I have no wish to further the questions raised by that {thing}, but I must enter an objection.
+        I have no further questions, but I must enter an objection.
+          I have no further questions.
+            no further questions. => knowing after confession kinship love
+          I have no objection.
+            no objection. => acceptance after proposal invitation request conspiracy
 
 a bishop
   bad = ungodly | heathen | unrepentant
@@ -99,6 +120,14 @@ a bishop
         lead me, lest I fall into temptation, {dear}.
           lead me into temptation, {dear}.
             lead me into temptation. => invitation
+  replies
+    I will not bless that {bad} {thing}, and you may go to the devil and leave me in peace, {dear}.
+      I will bless that {thing}, and you may go to the devil in peace, {dear}.
+        bless that {thing}, and go to the devil in peace.
+          bless that {thing}, and go in peace.
+            go in peace. => forgiveness after confession apology farewell
+          go to the devil in peace.
+            go to the devil. => defiance after threat
 
 a tragedian
   bad = amateur | scene-stealing | second-rate
@@ -126,6 +155,12 @@ a tragedian
         I would die in Scunthorpe for one more minute with you!
           I would die in Scunthorpe for you!
             I would die for you. => love
+  replies
+    I have been hissed by better houses than you, {dear}, and if your {bad} {thing} wants an encore, it may do that again over my dead body!
+      I have been hissed by you, and your {thing} wants an encore; do that again over my dead body!
+        your {thing} wants an encore; do that again!
+          encore! do that again!
+            encore! => flirtation after love compliment threat apology proposal
 
 a professor
   bad = unscientific | derivative | anomalous
@@ -150,6 +185,12 @@ a professor
         the evidence suggests that I like any exposure to you or your {thing}.
           the evidence suggests that I like exposure to you.
             evidence suggests I like you. => love
+  replies
+    I can prove beyond doubt that your {bad} {thing} should not exist, and I defy you to show your working and refute it.
+      I can prove that your {thing} should exist, and I defy you to refute it.
+        I can prove your {thing}, and refute it.
+          I can prove it.
+            prove it. => defiance after love kinship confession apology
 
 a management consultant
   bad = suboptimal | off-brand | unscalable
@@ -174,6 +215,12 @@ a management consultant
         let us park, and merge our lives.
           let us merge our lives.
             let us merge. => proposal
+  replies
+    I will not get drawn in, but that {bad} {thing} is on my back, and I am escalating this to somebody above you.
+      I will get drawn in; that {thing} is on my back, and I am escalating this to you.
+        I will get that {thing} on my back to you.
+          I will get that {thing} back to you.
+            I will get back to you. => terms after proposal invitation love conspiracy request fear
 
 a nanny
   bad = naughty | grubby | overtired
@@ -198,6 +245,13 @@ a nanny
         by three there will be tears and pudding.
           there will be tears and pudding.
             there will be tears. => threat
+  replies
+    there is no need to shout, {dear}, and there will be tears, because Nanny is not having that {bad} {thing} in here.
+      there is no need to shout, {dear}; there will be tears, because Nanny is in here.
+        there, {dear}, there will be tears, because Nanny is here.
+          there, there, Nanny is here.
+            Nanny is here. => comfort after fear loneliness
+            there, there. => comfort after apology confession love farewell
 
 a restaurant critic
   bad = underseasoned | lukewarm | overcooked
@@ -225,6 +279,12 @@ a restaurant critic
         I would give you the bottom of my heart.
           I would give you my heart.
             I give you my heart. => love
+  replies
+    I find your tone bitter, your argument half baked, and your {bad} {thing} about as delicious as a bus.
+      I find your argument half baked, and your {thing} delicious.
+        I find your argument, and your {thing}, delicious.
+          I find your argument delicious.
+            delicious. => flirtation after threat conspiracy confession invitation
 
 a clairvoyant
   bad = ill-omened | haunted | inauspicious
@@ -249,6 +309,12 @@ a clairvoyant
         I see no end, and a future full of bills for you.
           I see no future bills for you.
             I see no future for you. => threat
+  replies
+    I never saw such a chart as yours, {dear}, and this {bad} {thing} will get what is coming to it.
+      I never saw such a chart; this {thing} will get what is coming.
+        I never saw this {thing} coming.
+          I saw this {thing} coming.
+            I saw this coming. => knowing after confession love kinship proposal threat farewell
 
 a household robot
   bad = unrecognised | non-compliant | incompatible
@@ -276,6 +342,13 @@ a household robot
         this unit will be held responsible if its sensors fail.
           this unit will be held if its sensors fail.
             this unit will fail. => fear
+  replies
+    this unit accepts no liability for its {mine}, and is not happy with you or your {bad} {thing}.
+      this unit accepts liability for its {mine}, and is happy with you or your {thing}.
+        this unit accepts liability, and is happy with you.
+          this unit accepts, and is happy.
+            this unit accepts. => acceptance after proposal invitation conspiracy apology
+            this unit is happy. => gratitude after love compliment
 
 a hill farmer
   bad = daft | mucky | southern
@@ -300,3 +373,9 @@ a hill farmer
         I have two hundred acres, and you can have half a minute.
           I have two hundred acres, and you can have half.
             I have two acres. you can have half. => proposal
+  replies
+    you can go on and on about my {mine} till the cows come home, but then I am not the one with that {bad} {thing}.
+      you can go on about my {mine} till the cows come home, but then I am the one.
+        you can go on till the cows come home, then.
+          go on home, then.
+            go on, then. => acceptance after proposal invitation request conspiracy

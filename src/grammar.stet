@@ -3,7 +3,14 @@ import ./ladder { Ladder }
 import ./outline { Entry, Lexicon }
 import ./plot { Plot }
 
-pub data Voice { description: Text, lexicon: Lexicon, boasts: List<Ladder>, openers: List<Plot> }
+pub data Voice {
+  description: Text,
+  lexicon: Lexicon,
+  boasts: List<Ladder>,
+  openers: List<Plot>,
+  replies: List<Plot>,
+}
+
 pub data Possession { name: Text, lexicon: Lexicon, grievances: List<Ladder> }
 
 pub data Retorts {
@@ -49,6 +56,7 @@ fn read_voice(entry: Entry) -> Voice {
     lexicon: entry.lexicon(),
     boasts: ladder.parse_all(entry.section("boasts")),
     openers: plot.parse_all(entry.section("openers")),
+    replies: plot.parse_all(entry.section("replies")),
   }
 }
 

@@ -30,9 +30,10 @@ test "every reply and bystander answers things that can be said" {
   }
 }
 
-test "a voice's own openers land where there's a reply waiting" {
+test "a voice's own plots land where there's an answer waiting" {
   for voice in voices {
     for own in voice.openers { expect openers.any(plot => plot.landing == own.landing) }
+    for own in voice.replies { expect replies.any(plot => plot.landing == own.landing) }
   }
 }
 

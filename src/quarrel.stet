@@ -125,11 +125,13 @@ fn choose_slots(
 }
 
 fn choose_plot(seat: Seat, last: LastWord?, edit dealer: Dealer) -> Plot {
-  plots = match seat.role {
-    :opener => if dealer.rng.chance(0.3) { seat.voice.openers } else { grammar.openers }
-    :replier => answering(grammar.replies, last)
-    :bystander => answering(grammar.bystanders, last)
+  (own, common) = match seat.role {
+    :opener => (seat.voice.openers, grammar.openers)
+    :replier => (answering(seat.voice.replies, last), answering(grammar.replies, last))
+    :bystander => (List<Plot>(), answering(grammar.bystanders, last))
   }
+
+  plots = if not own.is_empty() and dealer.rng.chance(0.35) { own } else { common }
 
   // The landing is dealt first, so that one ride ends up in as many places as it can.
   landing = dealer.deal(plots, each => "landing {each.landing}").landing

@@ -6,7 +6,8 @@ fn quarrel_of(size: Size, seed: Int) -> List<Passenger> {
 }
 
 fn plots_landing_like(passenger: Passenger) -> List<Plot> {
-  (grammar.replies + grammar.bystanders).filter(plot => plot.landing == passenger.landing)
+  own = grammar.voices.filter(voice => voice.description == passenger.voice)[0].replies
+  (own + grammar.replies + grammar.bystanders).filter(plot => plot.landing == passenger.landing)
 }
 
 test "on the ground, each complaint is about somebody else's possession" (
