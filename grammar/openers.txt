@@ -55,8 +55,8 @@ I do not think there is anything in the regulations, {dear}, about reporting the
         I think about you. => love
 
 you and your {bad} {thing} take up my seat, my armrest and most of the air I had set aside for my next breath, so please go away.
-  you and your {thing} take my seat, my armrest and my next breath, please. go away.
-    you and your {thing} take my armrest and my breath away.
+  you and your {thing} take my seat, and I had set aside my next breath, so please go away.
+    you and your {thing} take my seat and my breath away.
       you and your {thing} take my breath away.
         you take my breath away. => love
 

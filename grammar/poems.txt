@@ -95,7 +95,7 @@ poems
 # The words that the child knows. "a" is only put before a consonant, so none of these may be
 # spelled like "hour" or "union".
 vocabulary
-  noun = word | ticket | seat | hat | coat | shoe | glove | face | heart | hand | foot | ear
+  noun = word | ticket | seat | hat | coat | shoe | glove | face | heart | hand | ear
   noun = eye | nose | tongue | head | name | boat | horse | cat | egg | flower | ring | cable
   noun = wallet | armrest | paddle | list | statement | minute
   noun = journey | morning | birthday | dinner | nap | drink | dish | cry | smell | nerve | ox

@@ -1,3 +1,4 @@
+import ./complaint { starts_with_vowel, top }
 import ./plot { Landing }
 
 test "every landing is used" {
@@ -54,4 +55,90 @@ test "every grievance names the possession, and insults it" {
       expect grievance.first_rung().contains("your \{vile} {possession.name}")
     }
   }
+}
+
+// What's said before the plot.
+fn preambles() -> List<Ladder> {
+  retorts.first
+    + retorts.replying
+    + retorts.butting_in
+    + retorts.changing_the_subject
+    + voices.flat_map(voice => voice.boasts)
+    + possessions.flat_map(possession => possession.grievances)
+}
+
+fn ladders_of(plots: [Plot]) -> List<Ladder> { plots.map(each => each.ladder) }
+
+fn spoken_by_passengers() -> List<Ladder> {
+  own = voices.flat_map(voice => voice.openers + voice.replies)
+  preambles() + ladders_of(openers + replies + bystanders + own)
+}
+
+fn all_in(sections: Sections) -> List<Ladder> { sections.values().flat_map(ladders => ladders) }
+
+fn expect_only_slots(ladders: [Ladder], known: Str) {
+  for each in ladders {
+    for token in each.tokens {
+      if token.slot() is some(name) { expect known.words().has(name) }
+    }
+  }
+}
+
+test "each sentence only has slots that are filled where it's spoken" {
+  always_known = "bad vile dear now fool harmed handle relative since you thing mine higher"
+  after_first = "{always_known} last lower insult"
+  expect_only_slots(retorts.first + ladders_of(openers), always_known)
+  expect_only_slots(retorts.replying + retorts.changing_the_subject, after_first)
+  expect_only_slots(ladders_of(replies), after_first)
+  expect_only_slots(retorts.butting_in + ladders_of(bystanders), "{after_first} other")
+  for voice in voices {
+    expect_only_slots(voice.boasts + ladders_of(voice.openers + voice.replies), always_known)
+  }
+
+  for possession in possessions { expect_only_slots(possession.grievances, always_known) }
+  expect_only_slots(all_in(commentary), "who words place mine landing form")
+  expect_only_slots(all_in(cabin), "word who mine")
+  expect_only_slots(all_in(stanzas), "subject name {vocabulary.keys().join(" ")}")
+}
+
+test "every preamble changes on the way up, and has gone by the top" {
+  for preamble in preambles() { expect 2 <= preamble.rungs <= top }
+}
+
+// These are the slips that leaving words out is likeliest to cause.
+test "every rung is a finished sentence, with no stranded article or doubled word" {
+  for each in spoken_by_passengers() {
+    for rung in 0..each.rungs {
+      tokens = each.tokens.filter(token => token.marks.size > rung)
+      expect tokens[tokens.size - 1].marks[rung] is "." | "?" | "!"
+      for at, token in tokens {
+        is_mid_phrase = token.marks[rung] == ""
+        if token.text is "a" | "an" | "the" | "your" | "my" { expect is_mid_phrase }
+        if not is_mid_phrase { continue }
+        next = tokens[at + 1]
+        expect (each.first_rung(), token.text) != (each.first_rung(), next.text)
+        if token.text is "a" | "an" {
+          expect next.slot() is none
+          expect (next.text, token.text == "an") == (next.text, takes_an(next.text))
+        }
+      }
+    }
+  }
+}
+
+fn takes_an(word: Str) -> Bool {
+  word == "hour" or (starts_with_vowel(word) and word != "union")
+}
+
+test "the child only knows words that somebody can drop" {
+  var sayable = Set.of(spoken_by_passengers().flat_map(each => each.tokens).map(each => each.text))
+  lexicons = voices.map(each => each.lexicon) + possessions.map(each => each.lexicon) + [phrases]
+  slot_phrases = lexicons.flat_map(lexicon => lexicon.values().flat_map(choices => choices))
+  for phrase in slot_phrases + retorts.authorities {
+    for word in phrase.words() { sayable.add(word) }
+  }
+
+  literals = all_in(stanzas).flat_map(each => each.tokens).filter(token => token.slot() is none)
+  known = vocabulary.values().flat_map(words => words) + literals.map(token => token.text)
+  expect known.filter(word => word != "/" and not sayable.has(word)) == []
 }
