@@ -125,15 +125,21 @@ fn choose_slots(
 }
 
 fn choose_plot(seat: Seat, last: LastWord?, edit dealer: Dealer) -> Plot {
-  (own, common) = match seat.role {
-    :opener => (seat.voice.openers, grammar.openers)
-    :replier => (answering(seat.voice.replies, last), answering(grammar.replies, last))
-    :bystander => (List<Plot>(), answering(grammar.bystanders, last))
+  prefers_own = dealer.rng.chance(0.35)
+  match seat.role {
+    :opener if prefers_own => deal_plot(seat.voice.openers, edit dealer)
+    :opener => deal_plot(grammar.openers, edit dealer)
+    :replier => {
+      own = answering(seat.voice.replies, last)
+      if prefers_own and not own.is_empty() { return deal_plot(own, edit dealer) }
+      deal_plot(answering(grammar.replies, last), edit dealer)
+    }
+    :bystander => deal_plot(answering(grammar.bystanders, last), edit dealer)
   }
+}
 
-  plots = if not own.is_empty() and dealer.rng.chance(0.35) { own } else { common }
-
-  // The landing is dealt first, so that one ride ends up in as many places as it can.
+// The landing is dealt first, so that one ride ends up in as many places as it can.
+fn deal_plot(plots: [Plot], edit dealer: Dealer) -> Plot {
   landing = dealer.deal(plots, each => "landing {each.landing}").landing
   dealer.deal(plots.filter(each => each.landing == landing), each => each.ladder.first_rung())
 }
