@@ -45,7 +45,7 @@ pub fn quarrel(passengers: [Passenger], stop: Stop) -> Text {
       "{passenger.name}, to {passenger.addressee}:"
     }
 
-    blocks.push("{heading}\n{paragraph(passenger.complaint.text(stop), indent: "    ")}")
+    blocks.push("{paragraph(heading)}\n{paragraph(passenger.complaint.text(stop), indent: "    ")}")
   }
 
   blocks.join("\n\n")

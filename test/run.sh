@@ -8,3 +8,13 @@ grep -q '^Cy, to Bo:' out
 
 "$PROGRAM" --help > out
 grep -q -- --ticket out
+
+# There's no limit on names, so try far more than there are voices.
+seq -f 'Rider%g' 2000 | "$PROGRAM" > out
+test "$(grep -c '^Rider[0-9]*, .*to .*:$' out)" = 10000
+test "$(tail -n 1 out)" = 'Nobody complains. The doors open.'
+
+# Nor on their length, and they needn't be valid text.
+{ head -c 100000 /dev/zero | tr '\0' x; printf ',\377\033[2J\n'; } | "$PROGRAM" > out
+test "$(tail -n 1 out)" = 'Nobody complains. The doors open.'
+if grep -q "$(printf '\033')" out; then echo 'an escape got through'; exit 1; fi
