@@ -79,3 +79,45 @@ give me strength, for between {other} and that {bad} {thing} a decent person has
     give {other} and that {thing} a decent chance.
       give {other} and that {thing} a chance.
         give {other} a chance. => encouragement after refusal terms reproach vengeance
+
+I cannot get a moment's peace, or an inch of room, between you, {other} and that {bad} {thing}, and I will thank you both to remember it.
+  I cannot get a moment's peace, or room, between you and that {thing}, and I thank you both.
+    I cannot get a room, and I thank you both.
+      I cannot get a room.
+        get a room. => objection after requital flirtation gratitude
+
+that {bad} {thing} was the last straw, and between you and {other} a beautiful view has been entirely wasted on me.
+  that {thing} was a beautiful view, entirely wasted on me.
+    that was a beautiful view, wasted on me.
+      that was a beautiful view.
+        that was beautiful. => blessing after comfort forgiveness gratitude reunion gift refusal
+
+is there no limit, {dear}, to the room you need for that {bad} {thing}, or must I put up with one inch more?
+  is there no limit to the room you need for that {thing}, or one more?
+    is there no room for that {thing}, or one more?
+      is there no room for one more?
+        is there room for one more? => request after comfort acceptance reunion
+
+I do not wish to interfere, but I trust that you will move that {bad} {thing} before it does to me what it did to {other}.
+  I do not wish to interfere, but I trust you will move that {thing} to {other}.
+    I do not wish to trust that {thing} to {other}.
+      I do not trust {other}.
+        do not trust {other}. => objection after forgiveness acceptance gift gratitude comfort terms
+
+{other} has said all that needs saying about your {bad} {thing}, and the same goes for what it did to me in the queue yesterday.
+  {other} has said all that about your {thing}, and the same to me in the queue yesterday.
+    {other} said all that to me in the queue yesterday.
+      {other} said that in the queue yesterday.
+        {other} said that yesterday. => jealousy after acceptance gratitude flirtation forgiveness comfort
+
+I am not one to call names, {dear}, but that {bad} {thing} is the sort of thing one leaves to the police.
+  I am not one to call names, but that {thing} is the police.
+    I am not one to call the police.
+      I am not the police.
+        I am the police. => objection after defiance secret plea knowing
+
+you and {other} can squabble all you like, but I do think that {bad} {thing} would be better off in the hold.
+  you and {other} can squabble, but I do think that {thing} would be better.
+    you and {other} can squabble, but I do better.
+      you and {other} can do better.
+        you can do better. => objection after acceptance requital terms plea
