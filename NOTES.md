@@ -14,3 +14,18 @@
    with fewer words than my passenger.
 5. Complaints answer one another, both on the ground and at the top.
 6. Rides land in many different places, among them confessions, threats and proposals of marriage.
+
+## Other rules that a player would notice
+- There are four stops above the ground, the last of which is the top.
+- Passengers speak in the order they were named, in exchanges of two or three. On the ground,
+  everybody but the first takes up the last speaker's insult, and appeals to a grander authority.
+  At the top, replies and interruptions answer within their own exchange.
+- Any number may ride. Voices and possessions only repeat once they've all been used. With fewer
+  than two names, the steward fills the car to five with strangers.
+- Names that differ only in case or spacing are the same passenger, who boards once. A name can't
+  hold a comma, and a line that says only `quit` always quits. Control characters are replaced.
+- A word is whatever stands between spaces, so a name of three words weighs three.
+- A bet is matched to a name before a number. A blank line takes the steward's tip, which is random.
+- The odds are one more than a passenger's place on the ground, to 1, and a dead heat pays in full.
+- When the input ends, every remaining prompt is answered with a blank line, so the ride finishes.
+- The poem's title is made of dropped words too.
