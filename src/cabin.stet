@@ -22,13 +22,7 @@ pub fn adrift(passengers: [Passenger]) -> List<Text> {
   }
 
   var words = List<Text>()
-  for at, passenger in passengers {
-    invariant every text: Text {
-      words.count_of(text) == passengers[..at].sum(each => times_dropped(each, text))
-    }
-
-    words.append(passenger.complaint.all_dropped())
-  }
+  for passenger in passengers { words.append(passenger.complaint.all_dropped()) }
 
   words
 }

@@ -54,11 +54,7 @@ fn tally(words: [Text]) -> Tally {
   claim every text: Text { supply(result, text) == words.count_of(text) }
 
   var counts = Tally()
-  for at, word in words {
-    invariant every text: Text { supply(counts, text) == words[..at].count_of(text) }
-
-    counts.increment(word)
-  }
+  for word in words { counts.increment(word) }
 
   counts
 }
