@@ -1,5 +1,6 @@
 // These tests run the real main on a simulated machine.
 import server/scenarios { CommandResult, run_command, start_command }
+import ./page { Ride, bare_words, nth, removed, so_many_words }
 
 fn with_program(scene: fn()) { scenarios.run(main, autostart: false, scene) }
 
@@ -36,6 +37,25 @@ test "the steward asks again until the bet is on a runner" with scenarios {
   })
 }
 
+test "a bet by number is on that line of the card" with scenarios {
+  with_program(() => {
+    (number, name) = each((1, "Ann"), (2, "Bo"), (3, "Cy"))
+    output = play(1, "Ann, Bo, Cy\n\n{number}\n")
+    expect output.contains("    {number}.  {name} ")
+    expect output.contains("One barley sugar on {name}.") and output.contains("You backed {name},")
+  })
+}
+
+test "the steward's tip can be anybody, and is the bet that's settled" with scenarios {
+  with_program(() => {
+    outputs = List.filled_by(12, ticket => play(ticket, "Ann, Bo, Cy\n"))
+    for name in ["Ann", "Bo", "Cy"] {
+      tipped = outputs.filter(output => output.contains("One barley sugar on {name}."))
+      expect not tipped.is_empty() and tipped.all(output => output.contains("You backed {name},"))
+    }
+  })
+}
+
 test "the car waits at each stop, and quit leaves it" with scenarios {
   with_program(() => {
     output = play(1, "Ann, Bo\n\nAnn\n\nQuit\n")
@@ -50,78 +70,125 @@ test "a ticket has to be a number" with scenarios {
 
 // The rest of this file checks the rules as a player would, from the printed page alone.
 
-// A printed word, without its capitals or its punctuation.
-fn bare_words(line: Str) -> List<Text> {
-  line.words().map(word => word.trim_chars(ascii_set(",.;:?!")).lower_ascii())
-}
+type CarSize = Int where 2 <= it <= everybody.size
 
-// One stop as it's printed: the words of each complaint, and the counts in the table.
-data Page { complaints: List<List<Text>>, counts: Map<Text, Int> }
+// There are more of these than voices, possessions or authorities, and many are awkward.
+const everybody: List<Text> = [
+  "Ann",
+  "Lady Agatha Crumb",
+  "Zoë",
+  "\{thing}",
+  "goose",
+  "Mr. I",
+  "the",
+  "émile",
+  "2",
+  "Bo Jr.",
+  "/",
+  "a",
+  "Who?",
+  "李 白",
+  "Cy and Di",
+  "The Right Honourable Sir Peregrine Fitzroy of the Isles",
+]
 
-fn read_page(page: Str, names: [Str]) -> Page {
-  var complaints = List<List<Text>>(), counts = Map<Text, Int>()
-  for block in page.split_text("\n\n") {
-    if block.cut_text(":\n    ") is (_, some(speech)) {
-      complaints.push(bare_words(speech))
-      continue
-    }
-
-    for line in block.lines() {
-      cells = line.split_text("  ").map(cell => cell.trim()).filter(cell => not cell.is_empty())
-      if cells is [place, name, count, ..] and place[0].is_digit() and names.has(name) {
-        if count.cut(' ').0.to_int() is some(number) { counts[name] = number }
-      }
-    }
-  }
-
-  Page { complaints, counts }
-}
-
-// Returns what has to be removed from `before` to leave `after`, or none if that can't be done.
-fn removed(before: [Text], after: [Text]) -> List<Text>? {
-  var fallen = List<Text>(), matched = 0
-  for word in before {
-    if matched < after.size and after[matched] == word { matched += 1 } else { fallen.push(word) }
-  }
-
-  if matched == after.size { fallen } else { none }
-}
-
-fn check_transcript(output: Str, names: [Str], backed: Size) {
-  (climb, some(recital)) = output.cut_text("reads.\n") else panic("there's no poem")
-  pages = climb.split_text("\n== ").list()[1..].map(page => read_page(page, names))
-  expect pages.size == 5
-
-  var dropped = List<Text>()
-  for stop, page in pages {
-    expect page.complaints.size == names.size
-    for seat, words in page.complaints {
-      expect page.counts[names[seat]] == words.size
-      if stop == 0 { continue }
-      fallen = removed(pages[stop - 1].complaints[seat], words) else panic("not just removed")
-      expect not fallen.is_empty() and not words.is_empty()
-      dropped.append(fallen)
-    }
-  }
-
-  last_sizes = pages[4].complaints.map(words => words.size)
-  expect output.contains("and you win!") == (last_sizes[backed] == last_sizes.min())
-
-  verse = recital.lines().filter(line => line.starts_with(" ")).flat_map(line => bare_words(line))
-  expect verse.size >= 5
-  for word in verse {
-    at = dropped.find(word) else panic("{word} wasn't dropped that often")
-    _ = dropped.remove(at)
-  }
-}
-
-type CarSize = Int where 2 <= it <= 7
-
-test "the printed page keeps the rules" (ticket: Int, size: CarSize, pick: u8) with scenarios {
-  everybody: List<Str> = ["Ann", "Lady Agatha Crumb", "Zoë", "\{thing}", "goose", "Mr. I", "the"]
-  names = everybody[..size]
+// Rides with `size` passengers, starting anywhere in `everybody`, and bets on one by name.
+fn with_ride(ticket: Int, size: CarSize, pick: u8, check: fn(Ride)) {
+  first = ticket.floor_mod(everybody.size)
+  names = List.filled_by(size, at => everybody[(first + at) % everybody.size])
   backed = Int(pick) % size
   with_program(() => {
-    check_transcript(play(ticket, "{names.join(",")}\n\n{names[backed]}\n"), names, backed)
+    check(page.read_ride(play(ticket, "{names.join(",")}\n\n{names[backed]}\n"), names, backed))
+  })
+}
+
+test "on the page, each version is the last one with words removed" (ticket: Int, size: CarSize)
+    with scenarios {
+  with_ride(ticket, size, 0, ride => {
+    for stop, title in ["GROUND LEVEL", "STOP 1", "STOP 2", "STOP 3", "THE TOP"] {
+      expect ride.pages[stop].title.starts_with(title)
+      if stop == 0 { continue }
+      for seat, complaint in ride.pages[stop].complaints {
+        before = bare_words(ride.pages[stop - 1].complaints[seat])
+        after = bare_words(complaint)
+        expect removed(before, after) is not none and 0 < after.size < before.size
+      }
+    }
+  })
+}
+
+test "on the page, each word of the poem can be crossed off what went missing" (
+  ticket: Int,
+  size: CarSize,
+) with scenarios {
+  with_ride(ticket, size, 0, ride => {
+    var dropped = [1, 2, 3, 4].flat_map(stop => ride.fallen(stop))
+    expect ride.poem.count("\n\n") == 4 and bare_words(ride.poem).size >= 5
+    for word in bare_words(ride.poem) {
+      at = dropped.find(word) else panic("{word} wasn't dropped that often")
+      _ = dropped.remove(at)
+    }
+  })
+}
+
+test "on the page, the words adrift are the ones that went missing" (ticket: Int, size: CarSize)
+    with scenarios {
+  with_ride(ticket, size, 0, ride => {
+    for stop in 1..=4 {
+      here = ride.pages[stop]
+      missing = ride.pages[0].counts().sum() - here.counts().sum()
+      expect here.cabin.starts_with("{missing} words are adrift. ")
+
+      fallen = ride.fallen(stop)
+      expect not here.in_view.is_empty()
+      for word in here.in_view { expect fallen.has(bare_words(word)[0]) }
+    }
+  })
+}
+
+test "on the page, the standings count the words, and mark the bet" (
+  ticket: Int,
+  size: CarSize,
+  pick: u8,
+) with scenarios {
+  with_ride(ticket, size, pick, ride => {
+    for stop in 1..=4 {
+      here = ride.pages[stop]
+      counts = here.counts()
+      expect here.rows.size == size
+      for at, seat in List.filled_by(size, seat => seat).sorted_by(seat => counts[seat]) {
+        row = here.rows[at]
+        expect row[..3] == [nth(here.place(seat)), ride.names[seat], "{counts[seat]}"]
+
+        // At the top, there's a column for the landing first.
+        notes = row[if stop == 4 { 4 } else { 3 }..]
+        expect notes.join(" ") == if seat == ride.backed { "<- your bet" } else { "" }
+      }
+    }
+  })
+}
+
+test "on the page, the bet is settled at the odds on the card" (
+  ticket: Int,
+  size: CarSize,
+  pick: u8,
+) with scenarios {
+  with_ride(ticket, size, pick, ride => {
+    ground = ride.pages[0]
+    expect ground.rows.size == size
+    for seat, count in ground.counts() {
+      odds = "{ground.place(seat) + 1} to 1"
+      expect ground.rows[seat] == ["{seat + 1}.", ride.names[seat], so_many_words(count), odds]
+    }
+
+    offered = ground.rows[ride.backed][3].trim_suffix(" to 1")
+    finish = ride.pages[4].place(ride.backed)
+    outcome = if finish == 1 {
+      "and you win! Here are {offered} barley sugars and your own back. Catch."
+    } else {
+      "who came {nth(finish)}. I have already eaten your barley sugar."
+    }
+
+    expect ride.verdict == "STEWARD: You backed {ride.names[ride.backed]}, {outcome}"
   })
 }

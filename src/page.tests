@@ -1,0 +1,98 @@
+// Reads a ride from what was printed, as a player would. This shares no code with the program, so
+// that the tests in main.tests can judge the program by it.
+import unicode
+
+// One stop as it's printed, with each paragraph joined into one line. On the ground, `rows` is the
+// race card, and nothing is adrift or called yet.
+pub data Page {
+  title: Text,
+  headings: List<Text>,
+  complaints: List<Text>,
+  rows: List<List<Text>>,
+  cabin: Text = "",
+  in_view: List<Text> = [],
+  commentary: Text = "",
+}
+
+// `names` and `backed` are what the player asked for, and the rest is what came back.
+pub data Ride { names: List<Text>, backed: Size, pages: List<Page>, verdict: Text, poem: Text }
+
+pub fn read_ride(output: Str, names: [Text], backed: Size) -> Ride {
+  (climb, some(recital)) = output.cut_text("reads.\n") else panic("there's no poem")
+  stops = climb.split_text("\n== ").list()[1..].map(stop => stop.split_text("\n\n").list())
+  expect stops.size == 5
+
+  Ride {
+    names,
+    backed,
+    pages: List.filled_by(5, stop => read_page(stops[stop], stop, names.size)),
+    verdict: unwrapped(stops[4][names.size + 5]),
+    poem: recital.lines().filter(line => line.starts_with(" ") or line == "").join("\n").trim(),
+  }
+}
+
+fn read_page(blocks: [Str], stop: Int, speakers: Size) -> Page {
+  var page = Page { title: blocks[0], headings: [], complaints: [], rows: [] }
+  for block in blocks[1..1 + speakers] {
+    (heading, some(speech)) = block.cut_text(":\n    ") else panic("somebody has no complaint")
+    page.headings.push(unwrapped(heading))
+    page.complaints.push(unwrapped(speech))
+  }
+
+  rest = blocks[1 + speakers..]
+  page.rows = rest[if stop == 0 { 0 } else { 3 }].lines().map(cells)
+  if stop > 0 {
+    page.cabin = unwrapped(rest[0])
+    page.in_view = rest[1].words().map(word => Text(word))
+    page.commentary = unwrapped(rest[2])
+  }
+
+  page
+}
+
+fn unwrapped(paragraph: Str) -> Text { paragraph.words().list().join(" ") }
+
+fn cells(row: Str) -> List<Text> {
+  row.split_text("  ").map(cell => Text(cell.trim())).filter(cell => not cell.is_empty())
+}
+
+// The printed words, without their capitals or their punctuation.
+pub fn bare_words(text: Str) -> List<Text> {
+  text.words().map(word => unicode.lower(word.trim_chars(ascii_set(",.;:?!"))))
+}
+
+// Returns what has to be removed from `before` to leave `after`, or none if that can't be done.
+pub fn removed(before: [Text], after: [Text]) -> List<Text>? {
+  var fallen = List<Text>(), matched = 0
+  for word in before {
+    if matched < after.size and after[matched] == word { matched += 1 } else { fallen.push(word) }
+  }
+
+  if matched == after.size { fallen } else { none }
+}
+
+// The words that went missing on the way up to this stop from the one below.
+pub fn Ride.fallen(self, stop: Int) -> List<Text> {
+  var fallen = List<Text>()
+  for seat, complaint in @pages[stop].complaints {
+    before = bare_words(@pages[stop - 1].complaints[seat])
+    fallen.append(removed(before, bare_words(complaint)) else panic("not just removed"))
+  }
+
+  fallen
+}
+
+// How many words each passenger has on this page.
+pub fn Page.counts(self) -> List<Int> { @complaints.map(complaint => complaint.words().count()) }
+
+pub fn Page.place(self, seat: Size) -> Int {
+  counts = @counts()
+  1 + counts.count(count => count < counts[seat])
+}
+
+// No car in these tests holds more than twenty.
+pub fn nth(place: Int) -> Text { ["1st", "2nd", "3rd"].get(place - 1) else "{place}th" }
+
+pub fn so_many_words(count: Int) -> Text {
+  if count == 1 { "1 word" } else { "{count} words" }
+}
