@@ -82,12 +82,33 @@ pub fn Ride.fallen(self, stop: Int) -> List<Text> {
   fallen
 }
 
+// Who a passenger is said to be on the ground, and who they're speaking to.
+pub data Introduction { voice: Text, possession: Text, addressee: Size }
+
+pub fn Ride.introduction(self, seat: Size) -> Introduction {
+  heading = @pages[0].headings[seat].strip_prefix("{@names[seat]}, ") else panic("out of turn")
+  (voice, some(rest)) = heading.cut_text(" with ") else panic("nothing was brought")
+  (brought, some(name)) = rest.cut_text(", to ") else panic("nobody is addressed")
+  (article, some(possession)) = brought.cut(' ') else panic("there's no article")
+  expect (article == "an") == "aeiou".has(possession[0])
+  Introduction { voice, possession, addressee: @names.find(name) else panic("not aboard") }
+}
+
+// The row of the standings that has this passenger in it.
+pub fn Ride.row(self, stop: Int, seat: Size) -> List<Text> {
+  @pages[stop].rows.first_where(row => row[1] == @names[seat]) else panic("not in the standings")
+}
+
 // How many words each passenger has on this page.
 pub fn Page.counts(self) -> List<Int> { @complaints.map(complaint => complaint.words().count()) }
 
 pub fn Page.place(self, seat: Size) -> Int {
   counts = @counts()
   1 + counts.count(count => count < counts[seat])
+}
+
+pub fn Page.seats_in(self, place: Int) -> List<Int> {
+  List.filled_by(@complaints.size, seat => seat).filter(seat => @place(seat) == place)
 }
 
 // No car in these tests holds more than twenty.
