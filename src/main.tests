@@ -1,6 +1,8 @@
 // These tests run the real main on a simulated machine.
 import server/scenarios { CommandResult, run_command, start_command }
+import ./exchanges
 import ./page { Ride, bare_words, nth, removed, so_many_words }
+import ./plot { Landing }
 import ./written { Choices }
 
 fn with_program(scene: fn()) { scenarios.run(main, autostart: false, scene) }
@@ -128,6 +130,28 @@ test "on the page, each word of the poem can be crossed off what went missing" (
     for word in bare_words(ride.poem) {
       at = dropped.find(word) else panic("{word} wasn't dropped that often")
       _ = dropped.remove(at)
+    }
+  })
+}
+
+// Reading the turns fails unless every version is made of written rungs, with the right people and
+// things in their slots, and with the last speaker's own insult and authority taken up.
+test "on the page, each complaint answers the last, and lands where the steward says" (
+  ticket: Int,
+  size: CarSize,
+) with scenarios {
+  with_ride(ticket, size, 0, ride => {
+    ranks = exchanges.authorities()
+    turns = exchanges.read_turns(ride)
+    for seat, turn in turns {
+      expect Landing.from_name(turn.landing)?.description == ride.row(4, seat)[3]
+      address = "{ride.names[seat]}, to {ride.names[ride.introduction(seat).addressee]}"
+      expect ride.pages[1..].all(each => each.headings[seat] == address)
+      if seat == 0 { continue }
+
+      last = turns[seat - 1]
+      expect (ranks.find(turn.authority) else 0) > (ranks.find(last.authority) else ranks.size)
+      if turn.part != :opens { expect turn.answers.has(last.landing) }
     }
   })
 }
