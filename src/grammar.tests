@@ -130,6 +130,89 @@ fn takes_an(word: Str) -> Bool {
   word == "hour" or (starts_with_vowel(word) and word != "union")
 }
 
+// Enough verbs to find one in every sentence. A new sentence may need a new one.
+const verbs: List<Str> = `
+  am is are was were have has had do does did will would shall should can cannot could may must
+  accepts ask bite blame breathe buried calls came care charge come count cut dance dare defy
+  demand deserve doubt dream dreams eat envy fall find foresaw forgive gave get give go hate help
+  hold insist keep keeps kiss know lead let like live lives looks lost love made make marry matter
+  mind miss need needs object overpower played plead pray propose prove push put remember remind
+  resent run said saw say see sighs sleep smacked spare speak spend stand stay stole take tell
+  tells thank think thought took trust try understands visit want wants wish {handle} {harmed}
+  `.words()
+  .list()
+
+// These are meant to have no verb.
+const fragments: List<Str> = [
+  "yes",
+  "no",
+  "never",
+  "what",
+  "anyone",
+  "goodbye",
+  "delicious",
+  "encore",
+  "why not",
+  "there there",
+  "a thousand times yes",
+  "no objection",
+  "no further questions",
+  "wrong elevator",
+  "\{insult}",
+  "permission granted",
+  "permission to be taken for granted",
+  "not in front of my \{mine}",
+  "what a beautiful \{thing}",
+  "what about me",
+  "what about me and my hat",
+  "what about \{other} sitting on me and my hat",
+]
+
+// The words of every sentence on every rung. A semicolon ends one too.
+fn every_sentence() -> List<List<Text>> {
+  var sentences = List<List<Text>>(), words = List<Text>()
+  for each in spoken_by_passengers() {
+    for rung in 0..each.rungs {
+      for token in each.tokens {
+        mark = token.marks.get(rung) else continue
+        words.push(token.text)
+        if mark is "." | "?" | "!" | ";" { sentences.push(replace(edit words, [])) }
+      }
+    }
+  }
+
+  sentences
+}
+
+test "no sentence loses its verb" {
+  verbless = every_sentence().filter(words => not words.any(word => verbs.has(word)))
+  expect verbless.map(words => words.join(" ")).filter(each => not fragments.has(each)) == []
+}
+
+test "I and we are followed by a verb that agrees with them" {
+  expect every_sentence().filter(has_stranded_subject).map(words => words.join(" ")) == []
+}
+
+fn has_stranded_subject(words: [Text]) -> Bool {
+  for at, subject in words {
+    if subject is not "I" | "we" { continue }
+
+    // A question puts the verb first.
+    if at > 0 and words[at - 1] is "must" | "may" | "can" | "do" { continue }
+    verb = words[at + 1..].first_where(word => not asides.has(word)) else return true
+    if not verbs.has(verb) or is_third_person(verb) { return true }
+    if verb == (if subject == "I" { "are" } else { "am" }) { return true }
+  }
+
+  false
+}
+
+// What comes between a subject and its verb, as in "I for one" and "I, or anyone of my standing".
+const asides: List<Str> =
+  "never all distinctly secretly who for one or anyone of my standing".words().list()
+
+fn is_third_person(verb: Str) -> Bool { verb.ends_with("s") and verb is not "was" | "miss" }
+
 test "the child only knows words that somebody can drop" {
   var sayable = Set.of(spoken_by_passengers().flat_map(each => each.tokens).map(each => each.text))
   lexicons = voices.map(each => each.lexicon) + possessions.map(each => each.lexicon) + [phrases]
