@@ -26,7 +26,7 @@ steward
   keeps the lead
     still {who}, {who} from the front with {words}!
     no catching {who} yet, out in front on {words}!
-    it's {who} making all the running at {words}!
+    it's {who} making the running at {words}!
   share the lead
     nothing between {who}, neck and neck on {words}!
     {who} are locked together in front at {words}!

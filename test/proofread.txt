@@ -351,7 +351,7 @@ f828568f and here comes who up
 dc4b6bf6 who has found a gap,
 12bdf370 still who, who from the
 8dc90f19 no catching who yet, out
-8d2f127a it's who making all the
+cd7dec3b it's who making the running
 c220613d nothing between who, neck and
 40a9c7b4 who are locked together in
 af1f6788 you could throw a napkin
