@@ -1,6 +1,7 @@
 # The child's poem has a title and four stanzas, and / ends a line. A stanza is only used if every
 # word of it was dropped, so each part has plenty of choices.
-# {subject} is somebody's possession, and is the same throughout.
+# {subject} is somebody's possession, and is the same throughout. {anything} is any long word,
+# whether or not the child knows it.
 
 poems
   title
@@ -91,6 +92,8 @@ poems
     you and I.
     I have to.
     and I? / and I?
+    {noun}.
+    {anything}.
 
 # The words that the child knows. "a" is only put before a consonant, so none of these may be
 # spelled like "hour" or "union".

@@ -98,7 +98,7 @@ test "each sentence only has slots that are filled where it's spoken" {
   for possession in possessions { expect_only_slots(possession.grievances, always_known) }
   expect_only_slots(all_in(commentary), "who words place mine landing form")
   expect_only_slots(all_in(cabin), "word who mine")
-  expect_only_slots(all_in(stanzas), "subject name {vocabulary.keys().join(" ")}")
+  expect_only_slots(all_in(stanzas), "subject name anything {vocabulary.keys().join(" ")}")
 }
 
 test "every preamble changes on the way up, and has gone by the top" {

@@ -67,6 +67,14 @@ test "the car waits at each stop, and quit leaves it" with scenarios {
   })
 }
 
+// This ride's poem once lost its last stanza.
+test "a poem is finished even when the child's adjectives run out" with scenarios {
+  with_program(() => {
+    ride = page.read_ride(play(48120, "Ann Lee, Bo Po\n"), ["Ann Lee", "Bo Po"], 0)
+    expect ride.poem.count("\n\n") == 4
+  })
+}
+
 test "a ticket has to be a number" with scenarios {
   with_program(() => { expect run_command("--ticket goose").exit_code == 2 })
 }

@@ -68,6 +68,7 @@ fn can_afford(words: [Word], adrift: Tally) -> Bool {
 fn vocabulary_for(passengers: [Passenger], adrift: Tally, edit dealer: Dealer) -> Lexicon {
   var vocabulary = copy grammar.vocabulary
   vocabulary["name"] = passengers.map(passenger => passenger.name)
+  vocabulary["anything"] = adrift.keys().filter(word => word.size > 4)
   for _, edit known in vocabulary { known.retain(word => adrift.has(word)) }
 
   var subjects = passengers.map(passenger => Text(passenger.possession.words().last() else ""))

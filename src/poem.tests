@@ -1,4 +1,4 @@
-import ./complaint { top }
+import ./complaint { Complaint, top }
 
 type CarSize = Int where 2 <= it <= 8
 
@@ -24,6 +24,20 @@ test "each word of the poem can be crossed off what was dropped" (size: CarSize,
 
 test "even two passengers drop enough for a title and four stanzas" {
   for seed in 0..300 { expect ride(2, seed).1.text().count("\n\n") == 4 }
+}
+
+test "a child who knows none of the dropped words still finishes the poem" (seed: Int) {
+  var dealer = Dealer.new(seed), passengers = ride(2, seed).0
+  for seat, edit passenger in passengers {
+    words = List.filled_by(5, at => Word {
+      text: "blather{seat}{at}",
+      marks: List.filled(at + 1, Text()),
+    })
+
+    passenger.complaint = Complaint.of(words) else panic("a word falls at every stop")
+  }
+
+  expect compose(passengers, edit dealer).text().count("\n\n") == 4
 }
 
 test "a stanza is laid out in lines, and a isn't put before a vowel" (seed: Int) {

@@ -165,6 +165,8 @@ fe55f757 not you. / not I.
 ee78b0e4 you and I.
 577c6d2d I have to.
 0e4fb6d6 and I? / and I?
+cefdf2ca noun.
+48a5df16 anything.
 33b26213 noun = word | ticket
 68ec2640 noun = eye | nose
 9ad146e0 noun = wallet | armrest
