@@ -8,9 +8,20 @@ pub const top = 4
 pub type Stop = Int where 0 <= it <= top
 pub type UpperStop = Int where 1 <= it <= top
 
+// A word is whatever stands between spaces, and a mark can't hide another one.
+pub type Spelling = Text where it.size > 0 and it.bytes.all(byte => not byte.is_space())
+pub type Mark = Text where it is "" | "," | "." | ";" | ":" | "?" | "!"
+
+// What separates a word from the next. Only a poem has anything but spaces.
+pub table Gap | text: Str {
+  space       | " "
+  line        | "\n"
+  stanza      | "\n\n"
+}
+
 // `marks` has the punctuation that follows the word at each stop from the ground up, often "".
 // The word is dropped at the first stop that has no entry.
-pub data Word { text: Text, marks: List<Text> }
+pub data Word { text: Spelling, marks: List<Mark>, gap: Gap = :space }
 
 pub type Complaint { pub readonly words: List<Word> }
   claim every stop in 1..=top { @words.any(word => word.marks.size == stop) }
@@ -57,29 +68,91 @@ pub fn Complaint.all_dropped(self) -> List<Text> {
   fallen_between(@words, 0, top)
 }
 
-pub fn Complaint.text(self, stop: Stop) -> Text { punctuate(@words, stop) }
+pub fn Complaint.text(self, stop: Stop) -> Text {
+  claim reads_as(result.word_list(), @version(stop))
+
+  punctuate(@words, stop)
+}
 
 // Writes out the words that are left at a stop, with a capital at the start of each sentence.
-// In a poem, a mark may end with a line break, or with two for a new stanza.
 pub fn punctuate(words: [Word], stop: Stop) -> Text {
-  var written = "", starts_sentence = true
-  for word in words {
+  claim reads_as(result.word_list(), surviving(words, stop))
+
+  var written = "", starts_sentence = true, gap = Gap.space
+  for at, word in words {
+    invariant reads_as(written.word_list(), surviving(words[..at], stop))
+
     mark = word.marks.get(stop) else continue
-    if not written.is_empty() and not written.ends_with("\n") { written.add(" ") }
-    written.add(if starts_sentence { capitalized(word.text) + mark } else { word.text + mark })
-    starts_sentence = mark.trim() is "." | "?" | "!" or mark.ends_with("\n\n")
+    printed = print_word(word.text, mark, starts_sentence)
+    add_word(edit written, gap, printed)
+    starts_sentence = mark is "." | "?" | "!" or word.gap == :stanza
+    gap = word.gap
   }
 
   written
+}
+
+fn print_word(text: Spelling, mark: Mark, starts_sentence: Bool) -> Spelling {
+  claim is_printing_of(result, text)
+
+  if starts_sentence { capitalized(text) + mark } else { text + mark }
+}
+
+fn add_word(edit written: Text, gap: Gap, word: Spelling) {
+  claim written.word_list() == (old written).word_list() + [word.bytes]
+
+  proof a_word_stands_alone(word)
+  proof a_space_parts_words(written, ' ', word)
+  proof a_space_parts_words(written, '\n', word)
+  proof a_space_parts_words([], '\n', word)
+  proof a_space_parts_words(written, '\n', ['\n'] + word)
+  if not written.is_empty() { written.add(gap.text) }
+  written.add(word)
 }
 
 pub fn starts_with_vowel(word: Str) -> Bool {
   word.first_bytes(1).lower_ascii() is "a" | "e" | "i" | "o" | "u"
 }
 
-fn capitalized(text: Str) -> Text {
-  first = text.chars.first() else return ""
+fn capitalized(text: Spelling) -> Spelling {
+  claim is_capitalized(result, text)
+
+  first = text.chars.first() else return text
   "{unicode.title_char(first)}{text[first.utf8_size()..]}"
+}
+
+// Whether the printed words are just these words, in this order.
+pub spec fn reads_as(printed: [List<u8>], words: [Text]) -> Bool {
+  printed.size == words.size and every at, word in words { is_printing_of(printed[at], word) }
+}
+
+// A word may gain a capital at its start, and one mark at its end.
+pub spec fn is_printing_of(printed: [u8], word: Str) -> Bool {
+  is_spelling_of(printed, word)
+    or (printed.size > 0
+      and printed[printed.size - 1] is ',' | '.' | ';' | ':' | '?' | '!'
+      and is_spelling_of(printed[..printed.size - 1], word))
+}
+
+spec fn is_spelling_of(printed: [u8], word: Str) -> Bool {
+  printed == word or is_capitalized(printed, word)
+}
+
+spec fn is_capitalized(printed: [u8], word: Str) -> Bool {
+  letters = utf8_chars(word)
+  is_utf8(printed)
+    and letters.size > 0
+    and utf8_chars(printed) == [unicode.title_char_spec(letters[0])] + letters[1..]
+}
+
+proof fn a_word_stands_alone(word: [u8]) {
+  require word.size > 0, every byte in word { not byte.is_space() }
+  claim word.word_list() == [word]
+}
+
+proof fn a_space_parts_words(before: [u8], space: u8, after: [u8]) {
+  require space.is_space()
+  claim (before + [space] + after).word_list() == before.word_list() + after.word_list()
 }
 
 // Whether `kept` can be made from `whole` purely by removing words.
@@ -101,8 +174,8 @@ pub proof fn climbing_only_removes_words(complaint: Complaint, stop: UpperStop) 
 
 proof fn survivors_keep_their_order(words: [Word], stop: UpperStop) {
   claim is_left_of(
-    words.filter(word => word.marks.size > stop).map(word => word.text),
-    words.filter(word => word.marks.size > stop - 1).map(word => word.text),
+    words.filter(word => word.marks.size > stop).map(word => Text(word.text)),
+    words.filter(word => word.marks.size > stop - 1).map(word => Text(word.text)),
   )
 
   if words.size > 0 { survivors_keep_their_order(words[..words.size - 1], stop) }
@@ -119,9 +192,9 @@ pub proof fn dropped_words_really_fell(complaint: Complaint, stop: UpperStop, te
 proof fn every_word_stays_or_falls(words: [Word], low: Stop, high: Stop, text: Text) {
   require low <= high
 
-  spec below = words.filter(word => word.marks.size > low).map(word => word.text)
-  spec above = words.filter(word => word.marks.size > high).map(word => word.text)
-  spec fallen = words.filter(word => low < word.marks.size <= high).map(word => word.text)
+  spec below = words.filter(word => word.marks.size > low).map(word => Text(word.text))
+  spec above = words.filter(word => word.marks.size > high).map(word => Text(word.text))
+  spec fallen = words.filter(word => low < word.marks.size <= high).map(word => Text(word.text))
   claim below.size == above.size + fallen.size
   claim below.count_of(text) == above.count_of(text) + fallen.count_of(text)
 

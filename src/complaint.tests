@@ -1,4 +1,4 @@
-fn word(text: Str, take marks: List<Text>) -> Word { Word { text, marks } }
+fn word(text: Str, take marks: List<Mark>) -> Word { Word { text, marks } }
 
 fn sample_words() -> List<Word> {
   [
@@ -26,4 +26,17 @@ test "each stop has its own punctuation and capitals" {
 test "a complaint has to lose a word at every stop, and keep one" {
   height = each(1..=5)
   expect Complaint.of(sample_words().filter(word => word.marks.size != height)) is none
+}
+
+test "a word can't hold a space, and a mark can't hold a word" {
+  expect Spelling.of(each("", "two words", "two\nlines")) is none
+  expect Mark.of(each(" not", "n't", "?!")) is none
+}
+
+// Giving a word its capital is checked to leave it one word, and no name may fail that check.
+test "every character of a name can begin a sentence" {
+  for code in 33..0x20000 {
+    first = Char.of(u32(code)) else continue
+    expect capitalized("{first}x").char_count() == 2
+  }
 }

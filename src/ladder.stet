@@ -7,11 +7,11 @@
 // Writing every rung is what keeps them grammatical. Reading a ladder lines each rung up with the
 // one before, and refuses it unless it only leaves words out. Sentences are written without their
 // opening capitals, so that a word is spelled the same wherever it comes to stand.
-import ./complaint { Word }
+import ./complaint { Mark, Word }
 import ./outline { Entry, Mistake }
 
 // A word, or a slot in braces, with the punctuation after it on each rung that it reaches.
-pub data Token { text: Text, marks: List<Text> }
+pub data Token { text: Text, marks: List<Mark> }
 
 pub type Ladder { pub readonly tokens: List<Token>, pub readonly rungs: Int }
 
@@ -26,11 +26,10 @@ fn read_rung(rung: Str) -> List<Token> {
   var tokens = List<Token>()
   for written in rung.words() {
     at = written.find_in(punctuation) else written.size
-    token = Token { text: written[..at], marks: [written[at..]] }
-    if at == 0 or written.size - at > 1 or (written.has('{') and token.slot() is none) {
-      fail Mistake { line: rung, problem: "has {written}, which is neither a word nor a slot" }
-    }
-
+    mistake = Mistake { line: rung, problem: "has {written}, which is neither a word nor a slot" }
+    mark = Mark.of(written[at..]) else fail mistake
+    token = Token { text: written[..at], marks: [mark] }
+    if at == 0 or (written.has('{') and token.slot() is none) { fail mistake }
     tokens.push(token)
   }
 
@@ -98,7 +97,7 @@ pub fn Ladder.words(self, slots: Slots) -> List<Word> {
 
     parts = phrase.words().list()
     for at, text in parts {
-      marks = if at == parts.size - 1 { copy token.marks } else { token.marks.map(_ => Text()) }
+      marks = if at == parts.size - 1 { copy token.marks } else { token.marks.map(_ => Mark("")) }
       words.push(Word { text, marks })
     }
   }

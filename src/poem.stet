@@ -1,13 +1,13 @@
 // At the top, a child makes a poem out of the dropped words.
 import ./cabin
-import ./complaint { Word, punctuate }
+import ./complaint { Gap, Word, punctuate }
 import ./dealer { Dealer }
 import ./grammar
 import ./ladder { Ladder, Token }
 import ./outline { Lexicon }
 import ./quarrel { Passenger }
 
-// Line breaks are kept among the punctuation, so these are the poem's words and nothing else.
+// Line breaks are kept as the gaps after words, so these are the poem's words and nothing else.
 pub data Poem { words: List<Word> }
 
 // How many of each word there are.
@@ -87,10 +87,10 @@ fn with_stanza(
   edit dealer: Dealer,
 ) -> List<Word>? {
   var words = copy poem
-  if not words.is_empty() { break_line(edit words, "\n\n") }
+  if not words.is_empty() { break_line(edit words, :stanza) }
   for token in stanza.tokens {
     if token.text == "/" {
-      break_line(edit words, "\n")
+      break_line(edit words, :line)
     } else {
       text = try choose_word(token, words, vocabulary, edit dealer)
       words.push(Word { text, marks: token.marks })
@@ -100,7 +100,7 @@ fn with_stanza(
   words
 }
 
-fn break_line(edit words: List<Word>, breaks: Str) { words[words.size - 1].marks[0].add(breaks) }
+fn break_line(edit words: List<Word>, gap: Gap) { words[words.size - 1].gap = gap }
 
 fn choose_word(token: Token, so_far: [Word], vocabulary: Lexicon, edit dealer: Dealer) -> Text? {
   kind = token.slot() else return token.text

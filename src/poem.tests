@@ -1,4 +1,4 @@
-import ./complaint { Complaint, top }
+import ./complaint { Complaint, Mark, top }
 
 type CarSize = Int where 2 <= it <= 8
 
@@ -31,7 +31,7 @@ test "a child who knows none of the dropped words still finishes the poem" (seed
   for seat, edit passenger in passengers {
     words = List.filled_by(5, at => Word {
       text: "blather{seat}{at}",
-      marks: List.filled(at + 1, Text()),
+      marks: List.filled(at + 1, Mark("")),
     })
 
     passenger.complaint = Complaint.of(words) else panic("a word falls at every stop")
