@@ -1,6 +1,6 @@
 // At the top, a child makes a poem out of the dropped words.
 import ./cabin
-import ./complaint { Gap, Word, punctuate }
+import ./complaint { Gap, Word, is_printing_of, punctuate }
 import ./dealer { Dealer }
 import ./grammar
 import ./ladder { Ladder, Token }
@@ -8,7 +8,7 @@ import ./outline { Lexicon }
 import ./quarrel { Passenger }
 
 // Line breaks are kept as the gaps after words, so these are the poem's words and nothing else.
-pub data Poem { words: List<Word> }
+pub data Poem { words: List<Word> } where words.all(word => word.marks.size > 0)
 
 // How many of each word there are.
 type Tally = Map<Text, Int>
@@ -113,6 +113,17 @@ fn choose_word(token: Token, so_far: [Word], vocabulary: Lexicon, edit dealer: D
 
 // The title comes first, in capitals, and there's a blank line between stanzas.
 pub fn Poem.text(self) -> Text {
-  (title, verses) = punctuate(@words, 0).cut_text("\n\n")
-  "{title.upper_ascii()}\n\n{verses else ""}"
+  spec printed = result.word_list()
+  claim printed.size == @words.size
+  claim every at, word in @words {
+    is_printing_of(printed[at], word.text) or is_printing_of(printed[at], word.text.upper_ascii())
+  }
+
+  title_end = @words.find_where(word => word.gap == :stanza) else @words.size
+  words = List.filled_by(@words.size, at => {
+    word = @words[at]
+    if at <= title_end { Word { ..word, text: word.text.upper_ascii() } } else { word }
+  })
+
+  punctuate(words, 0)
 }
