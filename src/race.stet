@@ -7,12 +7,50 @@ pub data Runner { seat: Size, words: Int, place: Int }
 
 pub fn weight(passenger: Passenger, stop: Stop) -> Int { passenger.complaint.version(stop).size }
 
+pub spec fn words_left(passenger: Passenger, stop: Stop) -> Int {
+  passenger.complaint.version(stop).size
+}
+
+// One more than the number of passengers who have fewer words.
+pub spec fn place_of(passenger: Passenger, passengers: [Passenger], stop: Stop) -> Int {
+  1 + passengers.count(rival => words_left(rival, stop) < words_left(passenger, stop))
+}
+
+// Everybody is listed once, lightest first, with their own count and place.
+pub spec fn are_standings(runners: [Runner], passengers: [Passenger], stop: Stop) -> Bool {
+  runners.size == passengers.size
+    and every seat in 0..passengers.size {
+      any runner in runners { runner.seat == seat }
+    }
+    and every runner in runners {
+      runner.seat < passengers.size
+        and runner.words == words_left(passengers[runner.seat], stop)
+        and runner.place == place_of(passengers[runner.seat], passengers, stop)
+    }
+    and every at in 1..runners.size { runners[at - 1].words <= runners[at].words }
+}
+
 // Returns the lightest first, and ties in the order of their seats.
 pub fn standings(passengers: [Passenger], stop: Stop) -> List<Runner> {
+  claim are_standings(result, passengers, stop)
+
   rank(passengers.map(passenger => weight(passenger, stop)))
 }
 
 fn rank(weights: [Int]) -> List<Runner> {
+  claim result.size == weights.size
+  claim every seat in 0..weights.size {
+    any runner in result { runner.seat == seat }
+  }
+
+  claim every runner in result {
+    runner.seat < weights.size
+      and runner.words == weights[runner.seat]
+      and runner.place == 1 + weights.count(each => each < runner.words)
+  }
+
+  claim every at in 1..result.size { result[at - 1].words <= result[at].words }
+
   sorted = weights.sorted()
   List
     .filled_by(weights.size, seat => Runner {
@@ -27,7 +65,28 @@ pub fn runner_in(runners: [Runner], seat: Size) -> Runner {
   runners.first_where(runner => runner.seat == seat) else panic("every seat has a runner")
 }
 
-pub fn wins(passengers: [Passenger], seat: Size) -> Bool {
+pub type Outcome = won(odds: Int) | lost(place: Int)
+
+pub fn settle(passengers: [Passenger], backed: Size) -> Outcome {
+  require backed < passengers.size
+  spec mine = passengers[backed]
+  claim (result is :lost(_))
+    == any rival in passengers { words_left(rival, top) < words_left(mine, top) }
+  claim if result is :won(odds) { odds == place_of(mine, passengers, 0) + 1 }
+  claim if result is :lost(place) { place == place_of(mine, passengers, top) }
+
+  // A winner always gets something, and nobody is told that they lost by coming first.
+  claim if result is :won(odds) { odds >= 2 }
+  claim if result is :lost(place) { place >= 2 }
+
+  if wins(passengers, backed) {
+    :won(runner_in(standings(passengers, 0), backed).odds())
+  } else {
+    :lost(runner_in(standings(passengers, top), backed).place)
+  }
+}
+
+fn wins(passengers: [Passenger], seat: Size) -> Bool {
   require seat < passengers.size
   claim result == not any rival in passengers {
     rival.complaint.version(top).size < passengers[seat].complaint.version(top).size

@@ -88,12 +88,11 @@ fn say(remark: Remark, passengers: [Passenger], edit dealer: Dealer) -> Text {
 // Settles the bet, which is always one barley sugar.
 pub fn verdict(passengers: [Passenger], backed: Size) -> Text {
   name = passengers[backed].name
-  if race.wins(passengers, backed) {
-    odds = race.runner_in(race.standings(passengers, 0), backed).odds()
-    "You backed {name}, and you win! Here are {odds} barley sugars and your own back. Catch."
-  } else {
-    place = race.runner_in(race.standings(passengers, top), backed).place
-    "You backed {name}, who came {ordinal(place)}. I have already eaten your barley sugar."
+  match race.settle(passengers, backed) {
+    :won(odds) =>
+      "You backed {name}, and you win! Here are {odds} barley sugars and your own back. Catch."
+    :lost(place) =>
+      "You backed {name}, who came {ordinal(place)}. I have already eaten your barley sugar."
   }
 }
 
