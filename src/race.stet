@@ -61,6 +61,31 @@ fn rank(weights: [Int]) -> List<Runner> {
     .sorted_by(runner => runner.words)
 }
 
+pub fn by_seat(runners: [Runner]) -> List<Runner> {
+  require runners.all(runner => runner.seat < runners.size)
+  claim result.size == runners.size
+  claim every runner in runners {
+    result[runner.seat].seat == runner.seat and runners.has(result[runner.seat])
+  }
+
+  var seated = copy runners
+  for runner in runners { seated[runner.seat] = runner }
+
+  seated
+}
+
+pub proof fn the_ends_are_lightest_and_heaviest(
+  runners: [Runner],
+  passengers: [Passenger],
+  stop: Stop,
+) {
+  require runners.size > 0, are_standings(runners, passengers, stop)
+
+  spec (least, most) = (runners[0].words, runners[runners.size - 1].words)
+  claim every rival in passengers { least <= words_left(rival, stop) <= most }
+  claim every runner in runners { (runner.place == 1) == (runner.words == least) }
+}
+
 pub fn runner_in(runners: [Runner], seat: Size) -> Runner {
   runners.first_where(runner => runner.seat == seat) else panic("every seat has a runner")
 }

@@ -83,7 +83,7 @@ fn indented_table(rows: [List<Text>], alignments: [unicode.Align]) -> Text {
 // The runners and their odds, in the order of their seats.
 pub fn race_card(passengers: [Passenger]) -> Text {
   var rows = List<List<Text>>()
-  for runner in race.standings(passengers, 0).sorted_by(runner => runner.seat) {
+  for runner in race.by_seat(race.standings(passengers, 0)) {
     words = runner.words.with_noun("word", "words")
     rows.push(["{runner.seat + 1}.", passengers[runner.seat].name, words, "{runner.odds()} to 1"])
   }

@@ -4,7 +4,7 @@ import ./dealer { Dealer }
 import ./grammar
 import ./ladder { Slots }
 import ./quarrel { Passenger }
-import ./race { Runner }
+import ./race { Runner, place_of, words_left }
 
 // Something worth saying: a section of grammar/steward.txt, who it's about, and their figures.
 data Remark { topic: Text, seats: List<Size>, words: Int = 0, place: Int = 0 }
@@ -15,14 +15,69 @@ pub fn commentary(
   backed: Size,
   edit dealer: Dealer,
 ) -> Text {
-  before = race.standings(passengers, stop - 1)
-  now = race.standings(passengers, stop)
   var sentences = List<Text>()
-  for remark in remarks(before, now, stop, backed) {
+  for remark in call(passengers, stop, backed) {
     sentences.push(say(remark, passengers, edit dealer))
   }
 
   sentences.join(" ")
+}
+
+// What the steward has to say on reaching a stop.
+fn call(passengers: [Passenger], stop: UpperStop, backed: Size) -> List<Remark> {
+  require backed < passengers.size
+  claim every remark in result {
+    every seat in remark.seats {
+      seat < passengers.size and is_true_of(remark, passengers[seat], passengers, stop)
+    }
+  }
+
+  // Every leader is named, straight after the stop is announced.
+  claim result.size >= 2 and every seat, passenger in passengers {
+    result[1].seats.has(seat) == (place_of(passenger, passengers, stop) == 1)
+  }
+
+  before = race.standings(passengers, stop - 1)
+  now = race.standings(passengers, stop)
+  proof race.the_ends_are_lightest_and_heaviest(now, passengers, stop)
+  spec was = race.by_seat(before)
+  prove every seat in 0..passengers.size {
+    was[seat].words == words_left(passengers[seat], stop - 1)
+  }
+
+  prove every seat, passenger in passengers {
+    any runner in now {
+      runner.seat == seat
+        and runner.words == words_left(passenger, stop)
+        and runner.place == place_of(passenger, passengers, stop)
+    }
+  }
+
+  remarks(before, now, stop, backed)
+}
+
+// Whether a remark's figures are right for somebody that it names.
+spec fn is_true_of(
+  remark: Remark,
+  named: Passenger,
+  passengers: [Passenger],
+  stop: UpperStop,
+) -> Bool {
+  words = words_left(named, stop)
+  match remark.topic {
+    "takes the lead" | "keeps the lead" | "share the lead" | "wins" | "dead heat" => remark.words
+        == words
+      and every rival in passengers { words_left(rival, stop) >= words }
+    "sheds the most" => remark.words == words_left(named, stop - 1) - words
+      and every rival in passengers {
+        words_left(rival, stop - 1) - words_left(rival, stop) <= remark.words
+      }
+    "trails" => remark.words == words
+      and every rival in passengers { words_left(rival, stop) <= words }
+    "bet leads" | "bet gains" | "bet holds" | "bet slips" =>
+      remark.place == place_of(named, passengers, stop)
+    else => remark.words == 0 and remark.place == 0  // Announcing the stop takes no figures.
+  }
 }
 
 fn remarks(before: [Runner], now: [Runner], stop: UpperStop, backed: Size) -> List<Remark> {
@@ -43,7 +98,7 @@ fn remarks(before: [Runner], now: [Runner], stop: UpperStop, backed: Size) -> Li
 
   said.push(Remark { topic, seats: leaders, words: now[0].words })
 
-  was = before.sorted_by(runner => runner.seat)
+  was = race.by_seat(before)
   mover = now.max_by(runner => was[runner.seat].words - runner.words) else panic("nobody runs")
   shed = was[mover.seat].words - mover.words
   said.push(Remark { topic: "sheds the most", seats: [mover.seat], words: shed })
@@ -58,6 +113,14 @@ fn remarks(before: [Runner], now: [Runner], stop: UpperStop, backed: Size) -> Li
 }
 
 fn seats_in_place(runners: [Runner], place: Int) -> List<Size> {
+  claim every runner in runners {
+    if runner.place == place { result.has(runner.seat) }
+  }
+
+  claim every seat in result {
+    any runner in runners { runner.seat == seat and runner.place == place }
+  }
+
   runners.filter(runner => runner.place == place).map(runner => runner.seat)
 }
 
