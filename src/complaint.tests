@@ -23,6 +23,14 @@ test "each stop has its own punctuation and capitals" {
   expect complaint.dropped(2) == ["éclairs", "help"]
 }
 
+test "a mark that ends a sentence is followed by a capital" {
+  expect punctuate([word("no", [each(".", "?", "!")]), word("go", ["."])], 0).ends_with(" Go.")
+}
+
+test "a mark within a sentence isn't followed by a capital" {
+  expect punctuate([word("no", [each("", ",", ";", ":")]), word("go", ["."])], 0).ends_with(" go.")
+}
+
 test "a complaint has to lose a word at every stop, and keep one" {
   height = each(1..=5)
   expect Complaint.of(sample_words().filter(word => word.marks.size != height)) is none

@@ -67,6 +67,28 @@ test "the car waits at each stop, and quit leaves it" with scenarios {
   })
 }
 
+test "quit leaves at any prompt" with scenarios {
+  with_program(() => {
+    answers: List<Str> = ["Ann, Bo\n", "\n", "nobody\n", "Ann\n", "\n", "\n", "\n", "\n"]
+    whole = play(1, answers.join(""))
+    for given in 0..=answers.size {
+      output = play(1, "{answers[..given].join("")} quit \n")
+      before =
+        output.strip_suffix("STEWARD: Mind the step. It is a long one.\n") else panic("stuck")
+      expect whole.starts_with(before) and before.count("\n== STOP") == (given - 4).clamp(0, 3)
+    }
+  })
+}
+
+test "the ticket that's printed gives the same ride, however the bet is placed" with scenarios {
+  with_program(() => {
+    first = run_command("", input: "Ann, Bo\n").stdout
+    ticket = first.words().get(6)?.to_int() else panic("no ticket is printed")
+    bet = if first.contains("You backed Ann") { each("Ann", "1") } else { each("Bo", "2") }
+    expect play(ticket, "Ann, Bo\n\n{bet}\n") == first
+  })
+}
+
 // This ride's poem once lost its last stanza.
 test "a poem is finished even when the child's adjectives run out" with scenarios {
   with_program(() => {

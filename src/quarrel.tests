@@ -70,3 +70,28 @@ test "rides reach every landing, and no landing crowds out the rest" {
     expect 0 < landings.count(each => each == landing) < landings.size / 10
   }
 }
+
+test "every voice is heard in an opener and a reply of its own" {
+  var heard = Set<(Text, Text)>()
+  for seed in 0..300 {
+    for speaker in quarrel_of(12, seed) {
+      heard.add((speaker.voice, speaker.complaint.version(top).join(" ")))
+    }
+  }
+
+  for voice in grammar.voices {
+    for plots in [voice.openers, voice.replies] {
+      expect plots.any(plot => heard.has((voice.description, last_rung(plot))))
+    }
+  }
+}
+
+fn last_rung(plot: Plot) -> Text {
+  plot.ladder.tokens.filter(token => token.marks.size > top).map(token => token.text).join(" ")
+}
+
+test "a sentence is sometimes held back for a stop" {
+  var dealer = Dealer.new(0)
+  sentence = Ladder.parse(["I do not care.", "I care."])
+  expect Set.of(List.filled_by(50, _ => pace(sentence, edit dealer).rungs)) == Set.of([2, 3])
+}
