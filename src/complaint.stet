@@ -102,10 +102,7 @@ fn add_word(edit written: Text, gap: Gap, word: Spelling) {
   claim written.word_list() == (old written).word_list() + [word.bytes]
 
   proof a_word_stands_alone(word)
-  proof a_space_parts_words(written, ' ', word)
-  proof a_space_parts_words(written, '\n', word)
-  proof a_space_parts_words([], '\n', word)
-  proof a_space_parts_words(written, '\n', ['\n'] + word)
+  proof a_space_parts_words(written, '\n', ['\n'] + word)  // A stanza's gap has two breaks.
   if not written.is_empty() { written.add(gap.text) }
   written.add(word)
 }
