@@ -11,8 +11,9 @@
 2. Every version is grammatical.
 3. The child uses only words that were really dropped, and none more often than it was dropped.
 4. The steward's counts are the words on the page, and my bet wins exactly when nobody ends up
-   with fewer words than my passenger.
-5. Complaints answer one another, both on the ground and at the top.
+   with fewer words than my passenger. It's paid at the odds on the card.
+5. Complaints answer one another, both on the ground and at the top, and speak of the right people
+   and things.
 6. Rides land in many different places, among them confessions, threats and proposals of marriage.
 
 ## Other rules that a player would notice
@@ -28,4 +29,5 @@
 - A bet is matched to a name before a number. A blank line takes the steward's tip, which is random.
 - The odds are one more than a passenger's place on the ground, to 1, and a dead heat pays in full.
 - When the input ends, every remaining prompt is answered with a blank line, so the ride finishes.
-- The poem's title is made of dropped words too.
+- The poem has a title and four stanzas, and the title is made of dropped words too. If the child
+  runs short of words, a stanza may be a single one.
