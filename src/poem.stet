@@ -25,10 +25,20 @@ pub fn compose(passengers: [Passenger], edit dealer: Dealer) -> Poem {
   vocabulary = vocabulary_for(passengers, adrift, edit dealer)
   var words = List<Word>()
   for part in parts {
+    // The poem so far can always be paid for. The prover can find this, but only slowly.
+    invariant every text: Text {
+      words.count(word => word.text == text) <= supply(adrift, text)
+    }
+
     var stanzas = copy grammar.stanzas[part]
     dealer.rng.shuffle(edit stanzas)
     stanzas.extend(grammar.stanzas["last resort"])
     for stanza in stanzas {
+      // A stanza that's passed over costs nothing.
+      invariant every text: Text {
+        words.count(word => word.text == text) <= supply(adrift, text)
+      }
+
       longer = with_stanza(words, stanza, vocabulary, edit dealer) else continue
       if can_afford(longer, adrift) {
         words = longer

@@ -64,16 +64,18 @@ spec fn is_true_of(
   stop: UpperStop,
 ) -> Bool {
   words = words_left(named, stop)
+  shed = words_left(named, stop - 1) - words
+  is_lightest = every rival in passengers { words_left(rival, stop) >= words }
+  is_heaviest = every rival in passengers { words_left(rival, stop) <= words }
+  shed_the_most = every rival in passengers {
+    words_left(rival, stop - 1) - words_left(rival, stop) <= shed
+  }
+
   match remark.topic {
-    "takes the lead" | "keeps the lead" | "share the lead" | "wins" | "dead heat" => remark.words
-        == words
-      and every rival in passengers { words_left(rival, stop) >= words }
-    "sheds the most" => remark.words == words_left(named, stop - 1) - words
-      and every rival in passengers {
-        words_left(rival, stop - 1) - words_left(rival, stop) <= remark.words
-      }
-    "trails" => remark.words == words
-      and every rival in passengers { words_left(rival, stop) <= words }
+    "takes the lead" | "keeps the lead" | "share the lead" => is_lightest and remark.words == words
+    "wins" | "dead heat" => is_lightest and remark.words == words
+    "sheds the most" => shed_the_most and remark.words == shed
+    "trails" => is_heaviest and remark.words == words
     "bet leads" | "bet gains" | "bet holds" | "bet slips" =>
       remark.place == place_of(named, passengers, stop)
     else => remark.words == 0 and remark.place == 0  // Announcing the stop takes no figures.
