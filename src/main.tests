@@ -97,6 +97,14 @@ test "a poem is finished even when the child's adjectives run out" with scenario
   })
 }
 
+test "a name that ends in a full stop isn't given another" with scenarios {
+  with_program(() => {
+    output = play(0, "Ann, Bo Jr., Cy\n\nBo Jr.\n").words().list().join(" ")
+    expect output.contains("Manky is a fine word, Bo Jr. Your umbrella")
+    expect output.contains("One barley sugar on Bo Jr. Going up!")
+  })
+}
+
 test "a ticket has to be a number" with scenarios {
   with_program(() => { expect run_command("--ticket goose").exit_code == 2 })
 }
