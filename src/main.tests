@@ -128,6 +128,7 @@ const everybody: List<Text> = [
   "/",
   "a",
   "Who?",
+  "Yahoo!",
   "李 白",
   "Cy and Di",
   "The Right Honourable Sir Peregrine Fitzroy of the Isles",
@@ -169,6 +170,20 @@ test "on the page, each word of the poem can be crossed off what went missing" (
       at = dropped.find(word) else panic("{word} wasn't dropped that often")
       _ = dropped.remove(at)
     }
+  })
+}
+
+type ClosingMark = Int where 0 <= it < 3
+
+test "on the page, no sentence is closed twice, however a name ends" (
+  ticket: Int,
+  marks: [ClosingMark; 3],
+) with scenarios {
+  names = List.filled_by(3, seat => ["Ann", "Bo", "Cy"][seat] + [".", "?", "!"][marks[seat]])
+  with_program(() => {
+    printed = play(ticket, "{names.join(",")}\n").words()
+    expect printed.filter(word => ["..", "?.", "!.", "??", "!!"].any(end => word.ends_with(end)))
+      == []
   })
 }
 

@@ -52,10 +52,21 @@ pub fn read_sentence(text: Str, sentence: Str, choices: Choices) -> Reading? {
     after_phrase = after(rest, phrase) else continue
     var narrowed = copy choices
     narrowed[slot] = [phrase]
-    if read_sentence(after_phrase, remainder, narrowed) is some(reading) { return reading }
+    onward = still_to_print(phrase, remainder)
+    if read_sentence(after_phrase, onward, narrowed) is some(reading) { return reading }
   }
 
   none
+}
+
+// A phrase that closes the sentence by itself stands in for a full stop, or for its own mark.
+fn still_to_print(phrase: Str, remainder: Str) -> Str {
+  from remainder
+
+  match (phrase.last_bytes(1), remainder.first_bytes(1)) {
+    ("." | "?" | "!", ".") | ("?", "?") | ("!", "!") => remainder[1..]
+    else => remainder
+  }
 }
 
 fn after(text: Str, start: Str) -> Str? {
