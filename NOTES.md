@@ -26,6 +26,7 @@
 - Names that differ only in case or spacing are the same passenger, who boards once. A name can't
   hold a comma, and a line that says only `quit` always quits. Control characters are replaced.
 - A word is whatever stands between spaces, so a name of three words weighs three.
+- A name that ends in `.`, `?` or `!` takes no full stop after it, and no second mark like its own.
 - A bet is matched to a name before a number. A blank line takes the steward's tip, which is random.
 - The odds are one more than a passenger's place on the ground, to 1, and a dead heat pays in full.
 - When the input ends, every remaining prompt is answered with a blank line, so the ride finishes.

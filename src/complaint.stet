@@ -95,7 +95,15 @@ pub fn punctuate(words: [Word], stop: Stop) -> Text {
 fn print_word(text: Spelling, mark: Mark, starts_sentence: Bool) -> Spelling {
   claim is_printing_of(result, text)
 
-  if starts_sentence { capitalized(text) + mark } else { text + mark }
+  with_mark(if starts_sentence { capitalized(text) } else { text }, mark)
+}
+
+// A name such as "Bo Jr." or "Yahoo!" closes a sentence by itself, so it takes no full stop, and no
+// second mark like its own.
+pub fn with_mark(text: Str, mark: Mark) -> Text {
+  ending = text.last_bytes(1)
+  is_closed = ending is "." | "?" | "!" and (mark == "." or mark == ending)
+  if is_closed { text } else { text + mark }
 }
 
 fn add_word(edit written: Text, gap: Gap, word: Spelling) {

@@ -31,6 +31,17 @@ test "a mark within a sentence isn't followed by a capital" {
   expect punctuate([word("no", [each("", ",", ";", ":")]), word("go", ["."])], 0).ends_with(" go.")
 }
 
+test with_mark {
+  "Bo", "."     => "Bo."
+  "Jr.", "."    => "Jr."
+  "Jr.", ","    => "Jr.,"
+  "Jr.", "!"    => "Jr.!"
+  "Who?", "."   => "Who?"
+  "Who?", "?"   => "Who?"
+  "Who?", "!"   => "Who?!"
+  "Yahoo!", "!" => "Yahoo!"
+}
+
 test "a complaint has to lose a word at every stop, and keep one" {
   height = each(1..=5)
   expect Complaint.of(sample_words().filter(word => word.marks.size != height)) is none

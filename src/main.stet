@@ -2,7 +2,7 @@
 import cli
 import io
 import ./cabin
-import ./complaint { top }
+import ./complaint { top, with_mark }
 import ./dealer { Dealer }
 import ./poem
 import ./quarrel
@@ -88,7 +88,8 @@ fn ride(ticket: Int) {
   show(screen.quarrel(passengers, 0))
   show(screen.race_card(passengers))
   backed = take_bet(roster, edit input, edit dealer)
-  show(screen.steward_says("One barley sugar on {roster.names[backed]}. Going up!"))
+  stake = with_mark("One barley sugar on {roster.names[backed]}", ".")
+  show(screen.steward_says("{stake} Going up!"))
 
   for stop in 1..=top {
     Console.print("(Press Enter to go up.)")
