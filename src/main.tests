@@ -105,6 +105,14 @@ test "a name that ends in a full stop isn't given another" with scenarios {
   })
 }
 
+test "the steward doesn't say your before a name that begins with the" with scenarios {
+  with_program(() => {
+    output = play(1, "the Vicar, my boss\n\nthe Vicar\n").words().list().join(" ")
+    expect output.contains("You backed the Vicar")
+    expect not output.lower_ascii().contains("your the vicar")
+  })
+}
+
 test "a ticket has to be a number" with scenarios {
   with_program(() => { expect run_command("--ticket goose").exit_code == 2 })
 }
