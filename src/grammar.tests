@@ -213,6 +213,41 @@ const asides: List<Str> =
 
 fn is_third_person(verb: Str) -> Bool { verb.ends_with("s") and verb is not "was" | "miss" }
 
+// The words of every rung, each with its mark.
+fn rungs_of(ladders: [Ladder]) -> List<List<Text>> {
+  ladders.flat_map(each => List.filled_by(each.rungs, rung => {
+    each.tokens.filter_map(token => token.marks.get(rung).map(mark => token.text + mark))
+  }))
+}
+
+fn is_name(word: Str) -> Bool {
+  ["you", "last", "other", "who", "name"].any(slot => word.starts_with("\{{slot}}"))
+}
+
+fn has_mark(word: Str) -> Bool { word.last_bytes(1) is "," | "." | ";" | ":" | "?" | "!" }
+
+// Words that any name can follow, even one that begins with "the" or "my". So there's no article or
+// adjective here. A new sentence may need a new one.
+const before_any_name: List<Str> = `
+  about and around at between blame catching comes envy for from give if is it's mind on over still
+  that to trust what
+  `.words()
+  .list()
+
+test "a name may bring its own article" {
+  var unfit = List<Text>()
+  for words in rungs_of(spoken_by_passengers() + [commentary, cabin, stanzas].flat_map(all_in)) {
+    for at in 1..words.size {
+      (before, word) = (words[at - 1], words[at])
+      if is_name(word) and not has_mark(before) and not before_any_name.has(before) {
+        unfit.push_unique("{before} {word}")
+      }
+    }
+  }
+
+  expect unfit == []
+}
+
 test "the child only knows words that somebody can drop" {
   var sayable = Set.of(spoken_by_passengers().flat_map(each => each.tokens).map(each => each.text))
   lexicons = voices.map(each => each.lexicon) + possessions.map(each => each.lexicon) + [phrases]
