@@ -43,16 +43,16 @@ steward
 
   bet leads
     and your money is on {who}, so do try to breathe.
-    your {who} is right up there, and I never doubted it.
+    your fancy, {who}, is right up there, and I never doubted it.
   bet gains
-    your {who} is moving up, {place} now!
+    your runner, {who}, is moving up, {place} now!
     and don't tear up that ticket, for {who} climbs to {place}!
   bet holds
-    your {who} lies {place}, saving something for the finish.
-    no change for your {who}, {place} and thinking it over.
+    your runner, {who}, lies {place}, saving something for the finish.
+    no change for your fancy, {who}, {place} and thinking it over.
   bet slips
-    your {who} drops to {place}, I am sorry to say, and is still talking.
-    oh dear, your {who} has been boxed in by a conjunction and is back in {place}.
+    your runner, {who}, drops to {place}, I am sorry to say, and is still talking.
+    oh dear, your fancy, {who}, has been boxed in by a conjunction and is back in {place}.
 
   wins
     it's {who}! {who} wins it with {words}, and it's {landing}!

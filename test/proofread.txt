@@ -364,13 +364,13 @@ af1f6788 you could throw a napkin
 d976e8b7 who brings up the rear
 6cb58a36 spare a thought for who,
 bf73c925 and your money is on
-0177d1c2 your who is right up
-cbc73d8a your who is moving up,
+1304282d your fancy, who, is right
+7e3582ac your runner, who, is moving
 2fc3837a and don't tear up that
-97958d07 your who lies place, saving
-e996ec3d no change for your who,
-e33277e1 your who drops to place,
-0e6c7180 oh dear, your who has
+efe90aa6 your runner, who, lies place,
+a38fc7c8 no change for your fancy,
+90a71673 your runner, who, drops to
+0762485f oh dear, your fancy, who,
 d98e67ef it's who! who wins it
 653a86e9 who takes it on words!
 f19d0a50 and the winner, with words
