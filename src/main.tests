@@ -113,6 +113,15 @@ test "the steward doesn't say your before a name that begins with the" with scen
   })
 }
 
+test "a plural name isn't given a singular verb" with scenarios {
+  with_program(() => {
+    output =
+      play(3, "the Smiths, Mum and Dad, the twins, Ann\nthe twins\n").words().list().join(" ")
+    expect output.contains("that actionable is a strong word")
+    expect not output.contains(each("Mum and Dad thinks", "the twins is"))
+  })
+}
+
 test "a ticket has to be a number" with scenarios {
   with_program(() => { expect run_command("--ticket goose").exit_code == 2 })
 }
