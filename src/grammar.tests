@@ -227,20 +227,53 @@ fn is_name(word: Str) -> Bool {
 fn has_mark(word: Str) -> Bool { word.last_bytes(1) is "," | "." | ";" | ":" | "?" | "!" }
 
 // Words that any name can follow, even one that begins with "the" or "my". So there's no article or
-// adjective here. A new sentence may need a new one.
+// adjective here, and no verb that would have to agree with it. A new sentence may need a new one.
 const before_any_name: List<Str> = `
-  about and around at between blame catching comes envy for from give if is it's mind on over still
+  about and around at between blame catching envy for from give if is it's mind on over still
   that to trust what
   `.words()
   .list()
 
-test "a name may bring its own article" {
+test "any name can follow the word before it" {
   var unfit = List<Text>()
   for words in rungs_of(spoken_by_passengers() + [commentary, cabin, stanzas].flat_map(all_in)) {
     for at in 1..words.size {
       (before, word) = (words[at - 1], words[at])
       if is_name(word) and not has_mark(before) and not before_any_name.has(before) {
         unfit.push_unique("{before} {word}")
+      }
+    }
+  }
+
+  expect unfit == []
+}
+
+// Words that read the same after "Ann" as after "the Smiths". So do those that end in -ed or -ing.
+const after_any_name: List<Str> = "a and can did from had may said up yet".words().list()
+
+// In a tie, {who} is always several people.
+fn about_one_passenger() -> List<Ladder> {
+  var calls = copy commentary
+  calls.retain((topic, _) => topic is not "share the lead" | "dead heat")
+  spoken_by_passengers() + [calls, cabin, stanzas].flat_map(all_in)
+}
+
+// Returns the word that would be the verb, if the name at this position were its subject.
+fn word_after_name(words: [Text], at: Size) -> Text? {
+  if has_mark(words[at]) and words.get(at + 1) != "who" { return none }
+  if at >= 2 and words[at - 2..at] == ["you", "and"] { return none }
+  next = try words[at + 1..].first_where(word => word != "who" and not word.ends_with("ly"))
+  Text(next.trim_chars(ascii_set(",.;:?!")))
+}
+
+test "any name, singular or plural, can be followed by the word after it" {
+  var unfit = List<Text>()
+  for words in rungs_of(about_one_passenger()) {
+    for at, name in words {
+      if not is_name(name) { continue }
+      next = word_after_name(words, at) else continue
+      if not (after_any_name.has(next) or next.ends_with("ed") or next.ends_with("ing")) {
+        unfit.push_unique("{name} {next}")
       }
     }
   }
