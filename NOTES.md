@@ -8,7 +8,7 @@
 ## Rules that must always hold
 1. Each version of a complaint is the one before with some words taken out. Nothing is added,
    altered or moved, something goes at every stop, and something is left at the top.
-2. Every version is grammatical.
+2. Every version is grammatical, whether a name is singular or plural, and with or without "the".
 3. The child uses only words that were really dropped, and none more often than it was dropped.
 4. The steward's counts are the words on the page, and my bet wins exactly when nobody ends up
    with fewer words than my passenger. It's paid at the odds on the card.

@@ -19,10 +19,10 @@ I am not one to take sides, but not a single inch is left beside that {bad} {thi
       I am single, and I blame {other}.
         I am single, {other}. => opportunism after refusal vengeance reproach
 
-I distinctly saw you and your {bad} {thing} start all this, and nothing that {other} has done is half as bad.
-  I distinctly saw you start all this, and nothing that {other} has done is bad.
-    I saw all this, and nothing that {other} has done.
-      I saw nothing that {other} has done.
+I distinctly saw you and your {bad} {thing} start all this, and nothing that {other} did is half as bad.
+  I distinctly saw you start all this, and nothing that {other} did is bad.
+    I saw all this, and nothing that {other} did.
+      I saw nothing that {other} did.
         I saw nothing. => discretion after vengeance defiance secret requital plea
 
 I will not be made to hold my breath all day because your {bad} {thing} has got inside my hat and coat.
@@ -104,8 +104,8 @@ I do not wish to interfere, but I trust that you will move that {bad} {thing} be
       I do not trust {other}.
         do not trust {other}. => objection after forgiveness acceptance gift gratitude comfort terms
 
-{other} has said all that needs saying about your {bad} {thing}, and the same goes for what it did to me in the queue yesterday.
-  {other} has said all that about your {thing}, and the same to me in the queue yesterday.
+{other} said all that needs saying about your {bad} {thing}, and the same goes for what it did to me in the queue yesterday.
+  {other} said all that about your {thing}, and the same to me in the queue yesterday.
     {other} said all that to me in the queue yesterday.
       {other} said that in the queue yesterday.
         {other} said that yesterday. => jealousy after acceptance gratitude flirtation forgiveness comfort

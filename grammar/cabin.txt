@@ -3,13 +3,13 @@
 cabin
   sightings
     {word} has settled on the {mine}, and nobody likes to move it.
-    {who} has breathed in {word}, and is pretending not to have.
+    {who} breathed in {word} just now, and will not admit it.
     {word} bumps softly against the window, like a moth.
     {word} is in slow orbit around {who}.
     the steward flicks {word} off a cuff.
-    {who} tries to hide {word} behind the {mine}.
+    {word} has been hidden behind the {mine} by {who}.
     {word} has got into the ventilation, and can be heard faintly.
-    {who} reaches for {word}, and thinks better of it.
+    {who} reached for {word} just now, and thought better of it.
     {word} turns over in the sunlight. it is smaller than it sounded.
     a small hand comes out from under the bench, and takes {word}.
     {word} drifts past the {mine} without a glance.

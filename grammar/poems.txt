@@ -36,7 +36,7 @@ poems
     you may have the {noun}. / I shall take the {stuff}.
     what is {stuff} / to a {noun}?
     one {noun} for the {person}, / one for the {place}.
-    {name} has a {adjective} {noun} / and cannot say so.
+    {name} had a {adjective} {noun} / and cannot say so.
     the {person} has {stuff}. / I have a {noun}.
     a {noun} cannot {verb}. / a {person} will not.
     I have your {noun}, / and you have my {stuff}.
@@ -58,7 +58,7 @@ poems
     {name}, the {noun} is {feeling}. / go to it.
     you and I / have been {adjective} enough.
     I am not your {noun}. / I am {stuff}.
-    {name} is a {noun} / with {stuff} in it.
+    {name} may be a {noun} / with {stuff} in it.
     I have {stuff} / for you.
   ending
     {verb}, my {subject}. / it is enough.

@@ -56,15 +56,15 @@ retorts
 
   # To somebody new.
   changing the subject
-    {last} thinks that {insult} is a strong word and {lower} a high power, but I am going to {higher}.
-      {last} thinks that I am going.
-    {last} has merely troubled {lower} with something {insult}, whereas I have suffered enough for {higher}.
-      {last} has merely troubled {lower}, whereas I have suffered.
+    {last} may think that {insult} is a strong word and {lower} a high power, but I am going to {higher}.
+      {last} may think that I am going.
+    {last} merely troubled {lower} with something {insult}, whereas I have suffered enough for {higher}.
+      {last} merely troubled {lower}, whereas I have suffered.
         I have suffered.
-    never mind what {last} calls {insult} in front of {lower}; I want {higher}.
+    never mind what {last} called {insult} in front of {lower}; I want {higher}.
       never mind {last}; I want {higher}.
-    I envy {last}, who has only something {insult} to report to {lower}, while I need {higher}.
-      I envy {last}, who has something.
+    I envy {last}, who had only something {insult} to report to {lower}, while I need {higher}.
+      I envy {last}, who had something.
         I envy {last}.
     if {last} can bother {lower} over what is barely {insult}, I can certainly have a cry for justice heard by {higher}.
       if {last} can, I can certainly have a cry.

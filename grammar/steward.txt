@@ -20,9 +20,9 @@ steward
     it's the last stride, and there is nowhere left to hide!
 
   takes the lead
-    it's {who}, {who} hits the front with {words}!
-    and here comes {who} up the inside, into the lead on {words}!
-    {who} has found a gap, and goes clear with just {words}!
+    it's {who}, {who} hitting the front with {words}!
+    and now it's {who} up the inside, into the lead on {words}!
+    a gap has opened for {who}, going clear with just {words}!
   keeps the lead
     still {who}, {who} from the front with {words}!
     no catching {who} yet, out in front on {words}!
@@ -34,11 +34,11 @@ steward
 
   sheds the most
     look at {who}, {form}, {words} gone in one stride!
-    {who} throws off {words}, {form}!
+    {words} thrown off by {who}, {form}!
     a big move from {who}, {form} and {words} lighter!
   trails
     at the back it's {who}, still lugging {words} and the {mine}.
-    {who} brings up the rear with {words}, badly hampered by the {mine}.
+    {who} bringing up the rear with {words}, badly hampered by the {mine}.
     spare a thought for {who}, last of all under {words}.
 
   bet leads
@@ -46,7 +46,7 @@ steward
     your fancy, {who}, is right up there, and I never doubted it.
   bet gains
     your runner, {who}, is moving up, {place} now!
-    and don't tear up that ticket, for {who} climbs to {place}!
+    and don't tear up that ticket, for it's {who} climbing to {place}!
   bet holds
     your runner, {who}, lies {place}, saving something for the finish.
     no change for your fancy, {who}, {place} and thinking it over.
@@ -55,8 +55,8 @@ steward
     oh dear, your fancy, {who}, has been boxed in by a conjunction and is back in {place}.
 
   wins
-    it's {who}! {who} wins it with {words}, and it's {landing}!
-    {who} takes it on {words}! who would have thought that it was {landing} all along?
+    it's {who}! {who}, first past the post with {words}, and it's {landing}!
+    it goes to {who}, on {words}! who would have thought that it was {landing} all along?
     and the winner, with {words} and {landing}, is {who}!
   dead heat
     it's a photograph, and it's a dead heat! {who} share it on {words}!

@@ -226,11 +226,11 @@ fn is_name(word: Str) -> Bool {
 
 fn has_mark(word: Str) -> Bool { word.last_bytes(1) is "," | "." | ";" | ":" | "?" | "!" }
 
-// Words that any name can follow, even one that begins with "the" or "my". So there's no article or
-// adjective here, and no verb that would have to agree with it. A new sentence may need a new one.
+// Words that any name can follow, even "the Smiths". So there's no article or adjective here, and
+// no verb that would have to agree with the name. A new sentence may need a new one.
 const before_any_name: List<Str> = `
-  about and around at between blame catching envy for from give if is it's mind on over still
-  that to trust what
+  about and around at between blame by catching envy for from give if is it's mind on over
+  still that to trust what
   `.words()
   .list()
 

@@ -43,7 +43,7 @@ fn board(edit input: io.Reader, edit dealer: Dealer) -> Roster {
     line = listen(edit input)
     if line.is_empty() { break }
     for name in roster.board(line) {
-      Console.print(screen.steward_says("{name} is already aboard."))
+      Console.print(screen.steward_says("We already have {name} aboard."))
     }
 
     Console.print("({roster.names.size} aboard. More names, or a blank line to close the doors.)")

@@ -29,7 +29,7 @@ test "with no input at all, strangers ride to the top" with scenarios {
 
 test "a name that's taken is turned away" with scenarios {
   with_program(() => {
-    expect play(1, "Ann, Bo\nann\n").contains("STEWARD: ann is already aboard.\n(2 aboard.")
+    expect play(1, "Ann, Bo\nann\n").contains("STEWARD: We already have ann aboard.\n(2 aboard.")
   })
 }
 

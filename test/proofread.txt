@@ -3,7 +3,7 @@
 85392a51 it should have been me.
 2f539f39 I object.
 093fad84 I am single, other.
-201caddb I saw nothing.
+f8aea744 I saw nothing.
 eaa4d3d9 I will hold your coat.
 eb9e67dd I am crying.
 39c7ec59 can I come too?
@@ -18,17 +18,17 @@ a2482b21 get a room.
 49305737 that was beautiful.
 6f60f4e9 is there room for one
 693ef63b do not trust other.
-89ab4709 other said that yesterday.
+742d02d4 other said that yesterday.
 a34fad58 I am the police.
 cd33d36e you can do better.
 6ab791d9 word has settled on the
-b1eb5b40 who has breathed in word,
+86965625 who breathed in word just
 ff7fd4c7 word bumps softly against the
 2e1fcf61 word is in slow orbit
 a0b4a672 the steward flicks word off
-1fdb8068 who tries to hide word
+0d03076e word has been hidden behind
 1e92f906 word has got into the
-23608ad5 who reaches for word, and
+d968e951 who reached for word just
 d79ba451 word turns over in the
 77521e3d a small hand comes out
 32d34dc5 word drifts past the mine
@@ -113,7 +113,7 @@ e78223ca no noun, no noun, /
 260c1e33 you may have the noun.
 2d928d3f what is stuff / to
 b138ac21 one noun for the person,
-08931be9 name has a adjective noun
+ac80a77f name had a adjective noun
 ea62884d the person has stuff. /
 db98d5ed a noun cannot verb. /
 363e73d2 I have your noun, /
@@ -134,7 +134,7 @@ f2fb01e2 I would like to verb
 46c14d80 name, the noun is feeling.
 71004c67 you and I / have
 01fe7963 I am not your noun.
-14d080c5 name is a noun /
+f64e2704 name may be a noun
 7220712a I have stuff / for
 8aa22215 verb, my subject. / it
 f482e90d nobody is a noun /
@@ -331,10 +331,10 @@ eba5d9cc you may have a point.
 314e1661 I could help.
 b767ea74 if anybody is here, it
 f779b624 I hate you and other.
-04875923 last thinks that I am
-d7d90eae I have suffered.
-4df2b650 never mind last; I want
-60b5c787 I envy last.
+7ff455f9 last may think that I
+b83a6a24 I have suffered.
+374e215b never mind last; I want
+3c7af45a I envy last.
 42ddbfdd if last can, I can
 8c025948 and they're off!
 d507ae4d the doors are shut, the
@@ -348,9 +348,9 @@ eab13f3d into the home straight, and
 6e92471e here they come, nothing on
 befffb5c they're at the post, and
 76cd8a09 it's the last stride, and
-83d61e66 it's who, who hits the
-f828568f and here comes who up
-dc4b6bf6 who has found a gap,
+a81435d0 it's who, who hitting the
+74321cc2 and now it's who up
+82ed8179 a gap has opened for
 12bdf370 still who, who from the
 8dc90f19 no catching who yet, out
 cd7dec3b it's who making the running
@@ -358,21 +358,21 @@ c220613d nothing between who, neck and
 40a9c7b4 who are locked together in
 af1f6788 you could throw a napkin
 79efc243 look at who, form, words
-62c89f92 who throws off words, form!
+0b2dffd8 words thrown off by who,
 35320ce6 a big move from who,
 1e718de0 at the back it's who,
-d976e8b7 who brings up the rear
+951d49d6 who bringing up the rear
 6cb58a36 spare a thought for who,
 bf73c925 and your money is on
 1304282d your fancy, who, is right
 7e3582ac your runner, who, is moving
-2fc3837a and don't tear up that
+41120bdf and don't tear up that
 efe90aa6 your runner, who, lies place,
 a38fc7c8 no change for your fancy,
 90a71673 your runner, who, drops to
 0762485f oh dear, your fancy, who,
-d98e67ef it's who! who wins it
-653a86e9 who takes it on words!
+60d82158 it's who! who, first past
+55466366 it goes to who, on
 f19d0a50 and the winner, with words
 e26f4cc8 it's a photograph, and it's
 fb2c6fbc I cannot split them! who
