@@ -4,6 +4,11 @@
 - Is punctuation a word? We say not. Marks and opening capitals are set afresh at each stop, as in
   the spec's own example, which loses a comma. A word's spelling and its place never change.
 - Who wins a tie for the fewest words? We call it a dead heat, and a bet on any of them wins.
+- Should "and" separate names? We say not, so that "Mum and Dad" can ride as one. But then "Ann and
+  Bo" is one passenger too, and "Ann, Bo, and Cy" boards somebody called "and Cy". Splitting there
+  would mend those, and part every couple.
+- May a passenger be called "me" or "I"? We take every name as typed, so a complaint can say "Me may
+  think that I am going" or "I envy I", which breaks rule 2. The steward could ask for another name.
 
 ## Rules that must always hold
 1. Each version of a complaint is the one before with some words taken out. Nothing is added,
@@ -23,8 +28,9 @@
   At the top, replies and interruptions answer within their own exchange.
 - Any number may ride. Voices and possessions only repeat once they've all been used. With fewer
   than two names, the steward fills the car to five with strangers.
-- Names that differ only in case or spacing are the same passenger, who boards once. A name can't
-  hold a comma, and a line that says only `quit` always quits. Control characters are replaced.
+- Names that differ only in case or extra spaces are the same passenger, who boards once. A name
+  can't hold a comma, and a line that says only `quit` always quits. Control characters and marks of
+  text direction are replaced.
 - A word is whatever stands between spaces, so a name of three words weighs three.
 - A name that ends in `.`, `?` or `!` takes no full stop after it, and no second mark like its own.
 - A bet is matched to a name before a number. A blank line takes the steward's tip, which is random.
