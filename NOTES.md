@@ -1,9 +1,6 @@
 # Notes
 
 ## Open questions
-- Is punctuation a word? We say not. Marks and opening capitals are set afresh at each stop, as in
-  the spec's own example, which loses a comma. A word's spelling and its place never change.
-- Who wins a tie for the fewest words? We call it a dead heat, and a bet on any of them wins.
 - Should "and" separate names? We say not, so that "Mum and Dad" can ride as one. But then "Ann and
   Bo" is one passenger too, and "Ann, Bo, and Cy" boards somebody called "and Cy". Splitting there
   would mend those, and part every couple.
@@ -12,11 +9,13 @@
 
 ## Rules that must always hold
 1. Each version of a complaint is the one before with some words taken out. Nothing is added,
-   altered or moved, something goes at every stop, and something is left at the top.
+   altered or moved, something goes at every stop, and something is left at the top. Punctuation
+   and opening capitals aren't words, and are set afresh at each stop.
 2. Every version is grammatical, whether a name is singular or plural, and with or without "the".
 3. The child uses only words that were really dropped, and none more often than it was dropped.
 4. The steward's counts are the words on the page, and my bet wins exactly when nobody ends up
-   with fewer words than my passenger. It's paid at the odds on the card.
+   with fewer words than my passenger. So a tie for the fewest is a dead heat, in which a bet on any
+   of them wins. It's paid at the odds on the card.
 5. Complaints answer one another, both on the ground and at the top, and speak of the right people
    and things.
 6. Rides land in many different places, among them confessions, threats and proposals of marriage.
