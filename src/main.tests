@@ -1,7 +1,9 @@
 // These tests run the real main on a simulated machine.
 import server/scenarios { CommandResult, run_command, start_command }
 import ./exchanges
-import ./page { Ride, bare_words, nth, removed, so_many_words }
+import ./page {
+  Ride, at_the_doors, bare_words, from_the_ground, names_on_card, nth, removed, so_many_words,
+}
 import ./plot { Landing }
 import ./written { Choices }
 
@@ -124,6 +126,33 @@ test "a plural name isn't given a singular verb" with scenarios {
 
 test "a ticket has to be a number" with scenarios {
   with_program(() => { expect run_command("--ticket goose").exit_code == 2 })
+}
+
+// These tests are about how names are typed.
+
+fn aboard(count: Int) -> Text {
+  "({count} aboard. More names, or a blank line to close the doors.)"
+}
+
+fn not_a_name(typed: Str) -> Text {
+  "STEWARD: I can't put \"{typed}\" on the card. A name, if you please."
+}
+
+test "a pronoun is refused, and the others ride as if it hadn't been typed" with scenarios {
+  with_program(() => {
+    (ticket, pronoun) = each((3, "me"), (8, "I"))
+    output = play(ticket, "Ann, {pronoun}, Bo, Cy\n\nAnn\n")
+    expect at_the_doors(output) == [not_a_name(pronoun), aboard(3)]
+    expect from_the_ground(output) == from_the_ground(play(ticket, "Ann, Bo, Cy\n\nAnn\n"))
+  })
+}
+
+test "the doors stay open after a line of pronouns, and a longer name boards" with scenarios {
+  with_program(() => {
+    output = play(3, "ME, You\nMr He, my aunt\n\n")
+    expect at_the_doors(output) == [not_a_name("ME"), not_a_name("You"), aboard(0), aboard(2)]
+    expect names_on_card(output) == ["Mr He", "my aunt"]
+  })
 }
 
 // The rest of this file checks the rules as a player would, from the printed page alone.

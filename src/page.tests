@@ -50,6 +50,21 @@ fn read_page(blocks: [Str], stop: Int, speakers: Size) -> Page {
   page
 }
 
+// The lines between the steward's opening words and the ground level.
+pub fn at_the_doors(output: Str) -> List<Text> {
+  (_, some(rest)) = output.cut_text("stairs.\n") else panic("nobody is welcomed")
+  rest.cut_text("== GROUND LEVEL").0.lines().map(line => Text(line))
+}
+
+pub fn from_the_ground(output: Str) -> Text {
+  output.cut_text("== GROUND LEVEL").1 else panic("the doors never close")
+}
+
+pub fn names_on_card(output: Str) -> List<Text> {
+  below_first_stop = output.cut_text("== STOP 1").0
+  below_first_stop.lines().filter(line => line.ends_with(" to 1")).map(row => cells(row)[1])
+}
+
 fn unwrapped(paragraph: Str) -> Text { paragraph.words().list().join(" ") }
 
 fn cells(row: Str) -> List<Text> {
