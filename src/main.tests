@@ -1,4 +1,5 @@
 // These tests run the real main on a simulated machine.
+import unicode
 import server/scenarios { CommandResult, run_command, start_command }
 import ./exchanges
 import ./page {
@@ -152,6 +153,87 @@ test "the doors stay open after a line of pronouns, and a longer name boards" wi
     output = play(3, "ME, You\nMr He, my aunt\n\n")
     expect at_the_doors(output) == [not_a_name("ME"), not_a_name("You"), aboard(0), aboard(2)]
     expect names_on_card(output) == ["Mr He", "my aunt"]
+  })
+}
+
+const pronouns: List<Str> =
+  "i me myself you yourself he him she her it we us they them".words().list()
+
+// Each bit of `capitals` swaps the case of one letter.
+fn recased(text: Str, capitals: Int) -> Text {
+  var typed = ""
+  for at, letter in text.char_list() {
+    is_swapped = at < 8 and (capitals >> at) & 1 == 1
+    other = if unicode.is_upper(letter) {
+      unicode.lower_char(letter)
+    } else {
+      unicode.upper_char(letter)
+    }
+
+    typed.push_char(if is_swapped { other } else { letter })
+  }
+
+  typed
+}
+
+test "every pronoun is refused, in every mix of cases" with scenarios {
+  typed = pronouns.flat_map(word => List.filled_by(1 << word.size, bits => recased(word, bits)))
+  with_program(() => {
+    output = play(1, "Ann, {typed.join(", ")}, Bo\n")
+    expect at_the_doors(output) == typed.map(not_a_name) + [aboard(2)]
+    expect names_on_card(output) == ["Ann", "Bo"]
+  })
+}
+
+// Most of these could be mistaken for something that isn't a name.
+const proper_names: List<Str> = [
+  "Ann", "the Smiths", "Mum & Dad", "Mr He", "He Ping", "my aunt", "Meg", "Gus", "דנה",
+]
+
+type ProperName = Int where 0 <= it < proper_names.size
+type Pronoun = Int where 0 <= it < pronouns.size
+type Meant = passenger(ProperName) | pronoun(Pronoun)
+data Entry { meant: Meant, capitals: u8 }
+type TypedLine = List<Entry> where 1 <= it.size <= 6
+type TypedLines = List<TypedLine> where it.size <= 4
+
+// How an entry should look when it's printed.
+fn Entry.spelling(self) -> Text {
+  match @meant {
+    :passenger(at) => recased(proper_names[at], @capitals)
+    :pronoun(at) => recased(pronouns[at], @capitals)
+  }
+}
+
+fn type_line(entries: [Entry]) -> Text { entries.map(entry => entry.spelling()).join(", ") }
+
+// This knows what each entry was meant as, so it needn't read the typed line as the program does.
+test "however a list is typed, its passengers board, and ride as those of a plain list do" (
+  ticket: Int,
+  lines: TypedLines,
+) with scenarios {
+  var names = List<Text>(), seated = Set<Meant>(), answers = List<Text>()
+  for line in lines {
+    for entry in line {
+      if entry.meant is :pronoun(_) {
+        answers.push(not_a_name(entry.spelling()))
+      } else if seated.add(entry.meant) {
+        names.push(entry.spelling())
+      } else {
+        answers.push("STEWARD: We already have {entry.spelling()} aboard.")
+      }
+    }
+
+    answers.push(aboard(names.size))
+  }
+
+  with_program(() => {
+    output = play(ticket, lines.map(type_line).join("\n"))
+    expect at_the_doors(output).first_items(answers.size) == answers
+    card = names_on_card(output)
+    expect card.first_items(names.size) == names
+    expect card.size == if names.size < 2 { 5 } else { names.size }
+    expect from_the_ground(output) == from_the_ground(play(ticket, names.join(", ")))
   })
 }
 
