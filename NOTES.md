@@ -4,14 +4,13 @@
 - Should "and" separate names? We say not, so that "Mum and Dad" can ride as one. But then "Ann and
   Bo" is one passenger too, and "Ann, Bo, and Cy" boards somebody called "and Cy". Splitting there
   would mend those, and part every couple.
-- May a passenger be called "me" or "I"? We take every name as typed, so a complaint can say "Me may
-  think that I am going" or "I envy I", which breaks rule 2. The steward could ask for another name.
 
 ## Rules that must always hold
 1. Each version of a complaint is the one before with some words taken out. Nothing is added,
    altered or moved, something goes at every stop, and something is left at the top. Punctuation
    and opening capitals aren't words, and are set afresh at each stop.
-2. Every version is grammatical, whether a name is singular or plural, and with or without "the".
+2. Every version is grammatical, whether I give a name, a plural, a couple or one of the pronouns
+   that README.md lists, and with or without "the".
 3. The child uses only words that were really dropped, and none more often than it was dropped.
 4. The steward's counts are the words on the page, and my bet wins exactly when nobody ends up
    with fewer words than my passenger. So a tie for the fewest is a dead heat, in which a bet on any
@@ -30,6 +29,8 @@
 - Names that differ only in case or extra spaces are the same passenger, who boards once. A name
   can't hold a comma, and a line that says only `quit` always quits. Control characters and marks of
   text direction are replaced.
+- The steward answers each refused name in the order typed, spelled as typed. The rest of the line
+  boards, and the doors stay open.
 - A word is whatever stands between spaces, so a name of three words weighs three.
 - A name that ends in `.`, `?` or `!` takes no full stop after it, and no second mark like its own.
 - A bet is matched to a name before a number. A blank line takes the steward's tip, which is random.

@@ -42,8 +42,11 @@ fn board(edit input: io.Reader, edit dealer: Dealer) -> Roster {
   loop {
     line = listen(edit input)
     if line.is_empty() { break }
-    for name in roster.board(line) {
-      Console.print(screen.steward_says("We already have {name} aboard."))
+    for refusal in roster.board(line) {
+      Console.print(screen.steward_says(match refusal {
+        :pronoun(name) => "I can't put \"{name}\" on the card. A name, if you please."
+        :already_aboard(name) => "We already have {name} aboard."
+      }))
     }
 
     Console.print("({roster.names.size} aboard. More names, or a blank line to close the doors.)")

@@ -11,22 +11,34 @@ const strangers: List<Text> = [
 // How many ride when the steward has to make up the numbers.
 const usual_load = 5
 
+// The writing uses a name as subject and object alike, and in the third person, so none of these
+// would fit it.
+const pronouns: List<Text> = [
+  "i", "me", "myself", "you", "yourself", "he", "him", "she", "her", "it", "we", "us", "they",
+  "them",
+]
+
 pub type Roster { pub readonly names: List<Text>, seats: Map<Text, Size> }
+
+// Why a name didn't board. Each holds the name as it was spelled.
+pub type Refusal = pronoun(Text) | already_aboard(Text)
 
 pub fn Roster.new() -> Roster { Roster { names: [], seats: Map() } }
 
 // Spaces a name evenly, and makes it safe to print.
 fn tidy(typed: Str) -> Text { printf.replace_control_chars(unicode.words(typed).join(" ")) }
 
-// Seats everybody in a list with commas, and returns the names that were already taken.
-pub fn Roster.board(edit self, line: Str) -> List<Text> {
-  var refused = List<Text>()
+// Seats everybody in a list with commas, and returns those who were refused, in the order typed.
+pub fn Roster.board(edit self, line: Str) -> List<Refusal> {
+  var refused = List<Refusal>()
   for typed in line.split(',') {
     name = tidy(typed)
     if name.is_empty() { continue }
     key = unicode.name_key(name)
-    if @seats.has(key) {
-      refused.push(name)
+    if pronouns.has(key) {
+      refused.push(:pronoun(name))
+    } else if @seats.has(key) {
+      refused.push(:already_aboard(name))
     } else {
       @seats[key] = @names.size
       @names.push(name)
@@ -57,7 +69,8 @@ pub fn Roster.make_up_numbers(edit self, edit rng: random.Rng) -> List<Text> {
 test "names are tidied, and each boards once" {
   var roster = Roster.new()
   expect roster.board("  Lady \t Crumb ,, Bo,\u{1b}[2J").is_empty()
-  expect roster.board("BO, Zoë, lady crumb") == ["BO", "lady crumb"]
+  expect roster.board("BO, Zoë, lady crumb")
+    == [:already_aboard("BO"), :already_aboard("lady crumb")]
   expect roster.names == ["Lady Crumb", "Bo", "\u{fffd}[2J", "Zoë"]
 }
 
