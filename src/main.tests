@@ -150,9 +150,48 @@ test "a pronoun is refused, and the others ride as if it hadn't been typed" with
 
 test "the doors stay open after a line of pronouns, and a longer name boards" with scenarios {
   with_program(() => {
-    output = play(3, "ME, You\nMr He, my aunt\n\n")
+    output = play(3, "ME and You\nMr He, my aunt\n\n")
     expect at_the_doors(output) == [not_a_name("ME"), not_a_name("You"), aboard(0), aboard(2)]
     expect names_on_card(output) == ["Mr He", "my aunt"]
+  })
+}
+
+test "the word 'and' separates names as a comma does" with scenarios {
+  with_program(() => {
+    typed =
+      each("Ann, Bo, and Cy", "Ann, Bo and Cy", "Ann AND Bo and and Cy,", "Ann\nBo and\nand Cy")
+    expect names_on_card(play(3, typed)) == ["Ann", "Bo", "Cy"]
+  })
+}
+
+test "two names with 'and' between them need no strangers, and take a bet" with scenarios {
+  with_program(() => {
+    output = play(3, "Ann and Bo\n\nAnn\n")
+    expect names_on_card(output) == ["Ann", "Bo"] and output.contains("One barley sugar on Ann.")
+  })
+}
+
+test "'&', or 'and' inside a word, separates nothing" with scenarios {
+  with_program(() => {
+    output = play(3, "Mum & Dad and Andy, Sandy Band, Rock-and-Roll\n\nmum & dad\n")
+    expect names_on_card(output) == ["Mum & Dad", "Andy", "Sandy Band", "Rock-and-Roll"]
+    expect output.contains("One barley sugar on Mum & Dad.") and not output.contains("Not a runner")
+  })
+}
+
+test "refusals come in the order typed, and strangers fill the places" with scenarios {
+  with_program(() => {
+    output = play(3, "Ann and ann and I\n\n")
+    expect at_the_doors(output)[..3]
+      == ["STEWARD: We already have ann aboard.", not_a_name("I"), aboard(1)]
+    expect names_on_card(output).size == 5 and names_on_card(output)[0] == "Ann"
+  })
+}
+
+test "the steward's opening words mention 'and' and '&'" with scenarios {
+  with_program(() => {
+    opening = play(3, "quit\n")
+    expect opening.contains(`"and"`) and opening.contains(`"&"`)
   })
 }
 
