@@ -226,14 +226,30 @@ test "every pronoun is refused, in every mix of cases" with scenarios {
 
 // Most of these could be mistaken for something that isn't a name.
 const proper_names: List<Str> = [
-  "Ann", "the Smiths", "Mum & Dad", "Mr He", "He Ping", "my aunt", "Meg", "Gus", "דנה",
+  "Ann", "the Smiths", "Mum & Dad", "Mr He", "He Ping", "my aunt", "Meg", "Gus", "דנה", "Andy Rand",
+  "Rock-and-Roll", "Salt and/or Pepper",
+]
+
+const separators: List<Str> = [
+  ", ",
+  ",",
+  " and ",
+  ", and ",
+  ",and,",
+  " and,",
+  " AND ",
+  " aNd  And ",
+  "\tand\u{a0}",
 ]
 
 type ProperName = Int where 0 <= it < proper_names.size
 type Pronoun = Int where 0 <= it < pronouns.size
-type Meant = passenger(ProperName) | pronoun(Pronoun)
-data Entry { meant: Meant, capitals: u8 }
-type TypedLine = List<Entry> where 1 <= it.size <= 6
+type Separator = Int where 0 <= it < separators.size
+type Meant = passenger(ProperName) | pronoun(Pronoun) | nobody
+data Entry { meant: Meant, capitals: u8, separator: Separator }
+
+// A blank line would close the doors, but one of separators alone doesn't.
+type TypedLine = List<Entry> where 1 <= it.size <= 6 and (it.size > 1 or it[0].meant != :nobody)
 type TypedLines = List<TypedLine> where it.size <= 4
 
 // How an entry should look when it's printed.
@@ -241,10 +257,19 @@ fn Entry.spelling(self) -> Text {
   match @meant {
     :passenger(at) => recased(proper_names[at], @capitals)
     :pronoun(at) => recased(pronouns[at], @capitals)
+    :nobody => ""
   }
 }
 
-fn type_line(entries: [Entry]) -> Text { entries.map(entry => entry.spelling()).join(", ") }
+fn type_line(entries: [Entry]) -> Text {
+  var line = ""
+  for at, entry in entries {
+    if at > 0 { line.add(separators[entry.separator]) }
+    line.add(entry.spelling())
+  }
+
+  line
+}
 
 // This knows what each entry was meant as, so it needn't read the typed line as the program does.
 test "however a list is typed, its passengers board, and ride as those of a plain list do" (
@@ -254,6 +279,7 @@ test "however a list is typed, its passengers board, and ride as those of a plai
   var names = List<Text>(), seated = Set<Meant>(), answers = List<Text>()
   for line in lines {
     for entry in line {
+      if entry.meant is :nobody { continue }
       if entry.meant is :pronoun(_) {
         answers.push(not_a_name(entry.spelling()))
       } else if seated.add(entry.meant) {
