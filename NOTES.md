@@ -1,9 +1,7 @@
 # Notes
 
 ## Open questions
-- Should "and" separate names? We say not, so that "Mum and Dad" can ride as one. But then "Ann and
-  Bo" is one passenger too, and "Ann, Bo, and Cy" boards somebody called "and Cy". Splitting there
-  would mend those, and part every couple.
+None.
 
 ## Rules that must always hold
 1. Each version of a complaint is the one before with some words taken out. Nothing is added,
@@ -18,6 +16,8 @@
 5. Complaints answer one another, both on the ground and at the top, and speak of the right people
    and things.
 6. Rides land in many different places, among them confessions, threats and proposals of marriage.
+7. The same passengers in the same order, with the same ticket and bet, get the same ride from the
+   ground level on, however the list was separated, and whatever was refused or dropped from it.
 
 ## Other rules that a player would notice
 - There are four stops above the ground, the last of which is the top.
@@ -29,9 +29,13 @@
 - Names that differ only in case or extra spaces are the same passenger, who boards once. A name
   can't hold a comma, and a line that says only `quit` always quits. Control characters and marks of
   text direction are replaced.
+- "and" separates names when it has a space, a comma or an end of the line on each side. A tab or a
+  no-break space counts as a space. Empty pieces are skipped, and a line of separators alone isn't
+  blank.
 - The steward answers each refused name in the order typed, spelled as typed. The rest of the line
   boards, and the doors stay open.
-- A word is whatever stands between spaces, so a name of three words weighs three.
+- A word is whatever stands between spaces, so a name of three words weighs three. So does
+  "Mum & Dad", since "&" is read out as a word.
 - A name that ends in `.`, `?` or `!` takes no full stop after it, and no second mark like its own.
 - A bet is matched to a name before a number. A blank line takes the steward's tip, which is random.
 - The odds are one more than a passenger's place on the ground, to 1, and a dead heat pays in full.

@@ -33,8 +33,9 @@ fn listen(edit input: io.Reader) -> Text {
 fn board(edit input: io.Reader, edit dealer: Dealer) -> Roster {
   Console.print(
     screen.steward_says(
-      "Who is travelling? Give me names, with commas or a line each, and then a blank line to close "
-        + "the doors. Four to six is a good crush. Say quit at any time to take the stairs."
+      "Who is travelling? Give me names, with commas, \"and\" or a line each, and then a blank line "
+        + "to close the doors. A couple joined by \"&\" ride as one. Four to six is a good crush. Say "
+        + "quit at any time to take the stairs."
     )
   )
 

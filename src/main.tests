@@ -118,10 +118,9 @@ test "the steward doesn't say your before a name that begins with the" with scen
 
 test "a plural name isn't given a singular verb" with scenarios {
   with_program(() => {
-    output =
-      play(3, "the Smiths, Mum and Dad, the twins, Ann\nthe twins\n").words().list().join(" ")
+    output = play(3, "the Smiths, Mum & Dad, the twins, Ann\nthe twins\n").words().list().join(" ")
     expect output.contains("that actionable is a strong word")
-    expect not output.contains(each("Mum and Dad thinks", "the twins is"))
+    expect not output.contains(each("Mum & Dad thinks", "the twins is"))
   })
 }
 
@@ -176,6 +175,13 @@ test "'&', or 'and' inside a word, separates nothing" with scenarios {
     output = play(3, "Mum & Dad and Andy, Sandy Band, Rock-and-Roll\n\nmum & dad\n")
     expect names_on_card(output) == ["Mum & Dad", "Andy", "Sandy Band", "Rock-and-Roll"]
     expect output.contains("One barley sugar on Mum & Dad.") and not output.contains("Not a runner")
+  })
+}
+
+test "a line of separators boards nobody, and leaves the doors open" with scenarios {
+  with_program(() => {
+    expect at_the_doors(play(3, "{each(" and ", ",", "and,AND")}\nAnn, Bo\n"))
+      == [aboard(0), aboard(2)]
   })
 }
 
@@ -323,7 +329,7 @@ const everybody: List<Text> = [
   "Who?",
   "Yahoo!",
   "李 白",
-  "Cy and Di",
+  "Cy & Di",
   "The Right Honourable Sir Peregrine Fitzroy of the Isles",
 ]
 

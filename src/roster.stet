@@ -28,12 +28,22 @@ pub fn Roster.new() -> Roster { Roster { names: [], seats: Map() } }
 // Spaces a name evenly, and makes it safe to print.
 fn tidy(typed: Str) -> Text { printf.replace_control_chars(unicode.words(typed).join(" ")) }
 
-// Seats everybody in a list with commas, and returns those who were refused, in the order typed.
+// Commas separate names, and so does the word "and".
+fn names_in(line: Str) -> List<Text> {
+  var names = List<Text>()
+  for piece in line.split(',') {
+    for words in unicode.words(piece).split_where(word => word.equals_no_case_ascii("and")) {
+      if not words.is_empty() { names.push(tidy(words.join(" "))) }
+    }
+  }
+
+  names
+}
+
+// Seats everybody in a list, and returns those who were refused, in the order typed.
 pub fn Roster.board(edit self, line: Str) -> List<Refusal> {
   var refused = List<Refusal>()
-  for typed in line.split(',') {
-    name = tidy(typed)
-    if name.is_empty() { continue }
+  for name in names_in(line) {
     key = unicode.name_key(name)
     if pronouns.has(key) {
       refused.push(:pronoun(name))
