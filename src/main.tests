@@ -201,6 +201,28 @@ test "the steward's opening words mention 'and' and '&'" with scenarios {
   })
 }
 
+test "pasted names board as they look, and can be backed" with scenarios {
+  with_program(() => {
+    output = play(3, "\u{200e}Ann\u{200e}, \u{200b}, דנה\u{200f}\n\n\u{202a}Ann\u{202c}\n")
+    expect names_on_card(output) == ["Ann", "דנה"] and not output.contains("\u{fffd}")
+    expect output.contains("One barley sugar on Ann.") and not output.contains("Not a runner")
+  })
+}
+
+test "an unseen mark doesn't disguise a pronoun, or a blank line" with scenarios {
+  with_program(() => {
+    output = play(3, "Ann, m\u{200b}e, Bo\n\u{200b}\nBo\n")
+    expect at_the_doors(output) == [not_a_name("me"), aboard(2)]
+    expect output.contains("One barley sugar on Bo.")
+  })
+}
+
+test "a joiner is kept, and an escape is replaced" with scenarios {
+  with_program(() => {
+    expect names_on_card(play(3, "👩\u{200d}🚀, \u{1b}Bo\n\n")) == ["👩\u{200d}🚀", "\u{fffd}Bo"]
+  })
+}
+
 const pronouns: List<Str> =
   "i me myself you yourself he him she her it we us they them".words().list()
 
