@@ -330,6 +330,62 @@ test "however a list is typed, its passengers board, and ride as those of a plai
   })
 }
 
+fn chars_with(property: Str) -> List<Char> {
+  ranges = unicode.property_ranges(property) else panic("Unicode has no {property}")
+  var chars = List<Char>()
+  for run in ranges.chunks(2) {
+    for code in run[0]..=run[1] { chars.push(Char(u32(code))) }
+  }
+
+  chars
+}
+
+// The marks of text direction come from Unicode's own list, and not from the program's.
+const unseen: List<Char> = chars_with("Bidi_Control") + ['\u{200b}', '\u{2060}', '\u{feff}']
+
+test "each control or format character in a name is dropped, replaced or kept" with scenarios {
+  var typed = List<Text>(), shown = List<Text>()
+  for char in chars_with("Cc") + chars_with("Cf") {
+    if char.is_space() { continue }
+    look = if unseen.has(char) {
+      ""
+    } else if unicode.category(char) is :control {
+      "\u{fffd}"
+    } else {
+      "{char}"
+    }
+
+    typed.push("A{Int(char)}{char}z")
+    shown.push("A{Int(char)}{look}z")
+  }
+
+  with_program(() => { expect names_on_card(play(1, typed.join(","))) == shown })
+}
+
+type UnseenMark = Int where 0 <= it < unseen.size
+
+test "unseen marks change nothing, wherever they are in whatever is typed" (
+  ticket: Int,
+  marks: List<(u16, UnseenMark)>,
+) with scenarios {
+  // These have blank lines, bets by name and by number, and a quit at each kind of prompt.
+  typed = each(
+    "Ann and me, Bo Po, ann\n \nCy\n bo po \n",
+    "Ann,Bo\r\n\r\n2\r\n\r\n quit\r\n",
+    "Ann\n\n\n\n\n\n\nQUIT\n",
+    "\nquit\n",
+    "quit\n",
+  )
+  var marked = typed.char_list()
+  for (at, mark) in marks { marked.insert(Int(at) % (marked.size + 1), unseen[mark]) }
+  everywhere = typed.char_list().map(char => "{unseen[ticket.floor_mod(unseen.size)]}{char}")
+  with_program(() => {
+    plain = play(ticket, typed)
+    expect play(ticket, marked.map(char => "{char}").join("")) == plain
+    expect play(ticket, everywhere.join("")) == plain
+  })
+}
+
 // The rest of this file checks the rules as a player would, from the printed page alone.
 
 type CarSize = Int where 2 <= it <= everybody.size
