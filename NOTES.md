@@ -27,8 +27,8 @@ None.
 - Any number may ride. Voices and possessions only repeat once they've all been used. With fewer
   than two names, the steward fills the car to five with strangers.
 - Names that differ only in case or extra spaces are the same passenger, who boards once. A name
-  can't hold a comma, and a line that says only `quit` always quits. Control characters and marks of
-  text direction are replaced.
+  can't hold a comma, and a line that says only `quit` always quits.
+- A line that holds nothing but the unseen marks that README.md lists is blank.
 - "and" separates names when it has a space, a comma or an end of the line on each side. A tab or a
   no-break space counts as a space. Empty pieces are skipped, and a line of separators alone isn't
   blank.

@@ -1,6 +1,7 @@
 // The conversation with the player. This is the only module that reads or prints.
 import cli
 import io
+import unicode
 import ./cabin
 import ./complaint { top, with_mark }
 import ./dealer { Dealer }
@@ -22,10 +23,21 @@ type Quit {}
 // Ends each block with a blank line.
 fn show(block: Str) { Console.print("{block}\n") }
 
-// Returns the next line, trimmed. After the end of the input, every line is blank.
+// Pasted text often carries these. The joiners, U+200C and U+200D, aren't among them, since some
+// scripts and emoji need those.
+table is_unseen_mark(char: Char) -> Bool {
+  '\u{061c}' or '\u{200e}' or '\u{200f}' => true  // marks of direction
+  '\u{202a}'..='\u{202e}'                => true  // embeddings and overrides of direction
+  '\u{2066}'..='\u{2069}'                => true  // isolates of direction
+  '\u{200b}' or '\u{2060}' or '\u{feff}' => true  // spaces with no width
+  else                                   => false
+}
+
+// Returns the next line as it looks, trimmed. After the end of the input, every line is blank.
 fn listen(edit input: io.Reader) -> Text {
   bytes = input.read_line() else return ""
-  line = Text(bytes.utf8_lossy().trim())
+  visible = unicode.split_where(bytes.utf8_lossy(), is_unseen_mark).join("")
+  line = Text(visible.trim())
   if line.equals_no_case_ascii("quit") { fail Quit {} }
   line
 }
