@@ -19,6 +19,7 @@ const pronouns: List<Text> = [
 ]
 
 pub type Roster { pub readonly names: List<Text>, seats: Map<Text, Size> }
+  claim every name in @names { not pronouns.has(unicode.name_key(name)) }
 
 // Why a name didn't board. Each holds the name as it was spelled.
 pub type Refusal = pronoun(Text) | already_aboard(Text)
