@@ -14,7 +14,12 @@ seq -f 'Rider%g' 2000 | "$PROGRAM" > out
 test "$(grep -c '^Rider[0-9]*, .*to .*:$' out)" = 10000
 test "$(tail -n 1 out)" = 'Nobody complains. The doors open.'
 
-# Nor on their length, and they needn't be valid text.
+# They may all be on one line, each with a mark of direction and a pronoun to refuse.
+seq -f "Rider%g$(printf '\342\200\216') and me and" 2000 | tr '\n' ' ' | "$PROGRAM" > out
+test "$(grep -c '^Rider[0-9]*, .*to .*:$' out)" = 10000
+test "$(grep -c 'put "me" on the card' out)" = 2000
+
+# There's no limit on their length either, and they needn't be valid text.
 { head -c 100000 /dev/zero | tr '\0' x; printf ',\377\033[2J\n'; } | "$PROGRAM" > out
 test "$(tail -n 1 out)" = 'Nobody complains. The doors open.'
 if grep -q "$(printf '\033')" out; then echo 'an escape got through'; exit 1; fi
