@@ -1,7 +1,10 @@
 # Notes
 
 ## Open questions
-None.
+- Should a pronoun be refused in a couple, or with a mark after it? The owner's rule is about whole
+  names, so "me & Bo" boards, and so does "me." at the end of a list. A complaint can then begin "Me
+  & Bo may think", which falls short of rule 2.
+- Should a name of nothing but joiners be skipped? Joiners are kept, so it boards, and can't be seen.
 
 ## Rules that must always hold
 1. Each version of a complaint is the one before with some words taken out. Nothing is added,
