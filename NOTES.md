@@ -1,28 +1,33 @@
 # Notes
 
 ## Open questions
-- Should a pronoun be refused in a couple, or with a mark after it? The owner's rule is about whole
-  names, so "me & Bo" boards, and so does "me." at the end of a list. A complaint can then begin "Me
-  & Bo may think", which falls short of rule 2.
-- Should a name of nothing but joiners be skipped? Joiners are kept, so it boards, and can't be seen.
+- Should a passenger called "quit" be backed by that name alone? A line that's wholly a name is
+  "always that name", but `quit` leaves "from any prompt". For now it leaves, as it always has, and
+  `1 on quit` or the card number backs him.
 
 ## Rules that must always hold
 1. Each version of a complaint is the one before with some words taken out. Nothing is added,
    altered or moved, something goes at every stop, and something is left at the top. Punctuation
    and opening capitals aren't words, and are set afresh at each stop.
 2. Every version is grammatical, whether I give a name, a plural, a couple or one of the pronouns
-   that README.md lists, and with or without "the".
+   that README.md lists, and with or without "the". The limit is that only a whole name is refused
+   as a pronoun: "me & Bo", "me." and a name of joiners alone stay as typed, however they read.
 3. The child uses only words that were really dropped, and none more often than it was dropped.
-4. The steward's counts are the words on the page, and my bet wins exactly when nobody ends up
-   with fewer words than my passenger. So a tie for the fewest is a dead heat, in which a bet on any
-   of them wins. It's paid at the odds on the card.
+4. The steward's counts are the words on the page, and a bet wins exactly when nobody ends up
+   with fewer words than its runner. So a tie for the fewest is a dead heat, in which a bet on any
+   of them wins.
 5. Complaints answer one another, both on the ground and at the top, and speak of the right people
    and things.
 6. Rides land in many different places, among them confessions, threats and proposals of marriage.
-7. The same passengers in the same order, with the same ticket and bet, get the same ride from the
-   ground level on, however the list was separated, and whatever was refused or dropped from it.
+7. The same passengers in the same order, with the same ticket and the same runner backed first, get
+   the same complaints, drifting words, commentary and poem as they did before there was a purse.
+   That holds whatever I stake or bet later, however the list was separated, and whatever was
+   refused or dropped from it.
+8. My purse is always 10, less every stake, plus every return, and never goes below nothing.
+9. Each bet is settled once, at the odds shown when I placed it.
 
 ## Other rules that a player would notice
+README.md gives the stakes, the odds, the returns and the endings.
 - There are four stops above the ground, the last of which is the top.
 - Passengers speak in the order they were named, in exchanges of two or three. On the ground,
   everybody but the first takes up the last speaker's insult, and appeals to a grander authority.
@@ -40,8 +45,22 @@
 - A word is whatever stands between spaces, so a name of three words weighs three. So does
   "Mum & Dad", since "&" is read out as a word.
 - A name that ends in `.`, `?` or `!` takes no full stop after it, and no second mark like its own.
-- A bet is matched to a name before a number. A blank line takes the steward's tip, which is random.
-- The odds are one more than a passenger's place on the ground, to 1, and a dead heat pays in full.
-- When the input ends, every remaining prompt is answered with a blank line, so the ride finishes.
+- A line that's wholly a passenger's name is a bet of one on that name, and a runner is matched to a
+  name before a number. Any other bet is divided at its first "on". A stake is "all" or digits,
+  which may have a plus sign, as a card number may.
+- The steward repeats a bet with its odds and what's left. He refuses one for an unknown runner, or
+  for a stake that isn't from 1 to what I have, takes nothing and asks again. If both are wrong, he
+  speaks of the runner.
+- A blank line for a ride's first bet puts one on the steward's tip, which is random. His commentary
+  follows the runner backed first.
+- The car waits for a blank line even when my purse is empty. No bet is taken at the top.
+- The standings show my stake only beside the runners that I've backed on this ride.
+- The next ride is the one that the same names, typed in full, get on the next ticket. After the
+  largest ticket comes 0. A first ride on which strangers board isn't the one that their names would
+  get if typed, since choosing them uses the ticket's luck.
+- The day only ends after the poem, unless I quit. Each ending has its own farewell, with the number
+  of rides and my purse.
+- When the input ends, every remaining prompt is answered with a blank line, so the ride finishes,
+  and then the day.
 - The poem has a title and four stanzas, and the title is made of dropped words too. If the child
   runs short of words, a stanza may be a single one.
