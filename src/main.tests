@@ -1,4 +1,5 @@
 // These tests run the real main on a simulated machine.
+import crc
 import unicode
 import server/scenarios { CommandResult, run_command, start_command }
 import ./exchanges
@@ -20,6 +21,24 @@ test "a ticket always gives the same ride, and another gives another" with scena
   with_program(() => {
     expect play(7, "Ann, Bo\n") == play(7, "Ann, Bo\n")
     expect play(7, "Ann, Bo\n").lines()[1..] != play(8, "Ann, Bo\n").lines()[1..]
+  })
+}
+
+// The fingerprints were taken from the program as it was before there was a purse. Only a change to
+// the writing should alter them.
+test "a ticket keeps the complaints, drifting words, commentary and poem that it had"
+    with scenarios {
+  (ticket, names, bet, fingerprint) = each(
+    (3, "Ann, Bo, Cy, Di, Ed", "Ann", "d59bc17e"),
+    (3, "Ann, Bo, Cy, Di, Ed", "Ed", "13bb4d85"),
+    (4, "Ann, Bo, Cy, Di, Ed", "Ed", "ae47dc06"),
+    (12, "Ann, Bo, Cy, Di, Ed", "Bo", "6848fe96"),
+    (6, "Ann, Bo, Cy", "Ann", "12122050"),
+    (-5, "Ann, Bo", "", "188a817d"),
+    (Int.max_value(), "Ann", "", "644a2760"),
+  )
+  with_program(() => {
+    expect crc.crc32(0, page.story(play(ticket, "{names}\n\n{bet}\n"))).hex(8) == fingerprint
   })
 }
 

@@ -56,6 +56,19 @@ pub fn at_the_doors(output: Str) -> List<Text> {
   rest.cut_text("== GROUND LEVEL").0.lines().map(line => Text(line))
 }
 
+// The complaints, drifting words, commentary and poem of one ride, exactly as they're printed.
+pub fn story(output: Str) -> Text {
+  (climb, some(recital)) = from_the_ground(output).cut_text("A child,") else panic("no poem")
+  speakers = names_on_card(output).size
+  var told = ""
+  for stop, printed in climb.split_text("\n== ").list() {
+    blocks = printed.split_text("\n\n").list()
+    told.add(blocks[..1 + speakers + if stop == 0 { 0 } else { 3 }].join("\n\n"))
+  }
+
+  told + recital.cut_text("Nobody complains.").0
+}
+
 pub fn from_the_ground(output: Str) -> Text {
   output.cut_text("== GROUND LEVEL").1 else panic("the doors never close")
 }
