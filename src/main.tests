@@ -520,7 +520,7 @@ test "on the page, the words adrift are the ones that went missing" (ticket: Int
   })
 }
 
-test "on the page, the standings count the words, and mark the bet" (
+test "on the page, the standings count the words, give the odds and mark the bet" (
   ticket: Int,
   size: CarSize,
   pick: u8,
@@ -534,8 +534,12 @@ test "on the page, the standings count the words, and mark the bet" (
         row = here.rows[at]
         expect row[..3] == [nth(here.place(seat)), ride.names[seat], "{counts[seat]}"]
 
-        // At the top, there's a column for the landing first.
-        notes = row[if stop == 4 { 4 } else { 3 }..]
+        // At the top, the landing takes the place of the number and the odds.
+        if stop < 4 {
+          expect row[3..5] == ["No. {seat + 1}", "{ride.fair_odds(stop, seat)} to 1"]
+        }
+
+        notes = row[if stop == 4 { 4 } else { 5 }..]
         expect notes.join(" ") == if seat == ride.backed { "<- your bet" } else { "" }
       }
     }
@@ -551,7 +555,7 @@ test "on the page, the bet is settled at the odds on the card" (
     ground = ride.pages[0]
     expect ground.rows.size == size
     for seat, count in ground.counts() {
-      odds = "{ground.place(seat) + 1} to 1"
+      odds = "{size - 1} to 1"
       expect ground.rows[seat] == ["{seat + 1}.", ride.names[seat], so_many_words(count), odds]
     }
 

@@ -135,6 +135,17 @@ pub fn Page.place(self, seat: Size) -> Int {
   1 + counts.count(count => count < counts[seat])
 }
 
+// The odds that the rules give a passenger at a stop below the top.
+pub fn Ride.fair_odds(self, stop: Int, seat: Size) -> Int {
+  var odds = @names.size - 1
+  if @pages[stop].place(seat) == 1 {
+    if stop == 1 or stop == 2 { odds -= 1 }
+    if stop == 3 { odds /= 2 }
+  }
+
+  if odds < 1 { 1 } else { odds }
+}
+
 pub fn Page.seats_in(self, place: Int) -> List<Int> {
   List.filled_by(@complaints.size, seat => seat).filter(seat => @place(seat) == place)
 }

@@ -93,19 +93,19 @@ pub fn runner_in(runners: [Runner], seat: Size) -> Runner {
 pub type Outcome = won(odds: Int) | lost(place: Int)
 
 pub fn settle(passengers: [Passenger], backed: Size) -> Outcome {
-  require backed < passengers.size
+  require backed < passengers.size, passengers.size >= 2
   spec mine = passengers[backed]
   claim (result is :lost(_))
     == any rival in passengers { words_left(rival, top) < words_left(mine, top) }
-  claim if result is :won(odds) { odds == place_of(mine, passengers, 0) + 1 }
+  claim if result is :won(odds) { odds == passengers.size - 1 }
   claim if result is :lost(place) { place == place_of(mine, passengers, top) }
 
   // A winner always gets something, and nobody is told that they lost by coming first.
-  claim if result is :won(odds) { odds >= 2 }
+  claim if result is :won(odds) { odds >= 1 }
   claim if result is :lost(place) { place >= 2 }
 
   if wins(passengers, backed) {
-    :won(runner_in(standings(passengers, 0), backed).odds())
+    :won(prices(passengers, 0)[backed])
   } else {
     :lost(runner_in(standings(passengers, top), backed).place)
   }
@@ -121,8 +121,57 @@ fn wins(passengers: [Passenger], seat: Size) -> Bool {
   passengers.all(rival => weight(rival, top) >= to_beat)
 }
 
-// The favourite is 2 to 1, and the odds lengthen by one for each place on the ground.
-pub fn Runner.odds(self) -> Int { @place + 1 }
+// No bet is taken at the top.
+pub type BettingStop = Int where 0 <= it < top
+
+// This many to 1.
+pub type Odds = Int where it >= 1
+
+// Returns each runner's odds, in the order of their seats.
+pub fn prices(passengers: [Passenger], stop: BettingStop) -> List<Odds> {
+  require passengers.size >= 2
+  spec rivals = passengers.size - 1
+  claim result.size == passengers.size
+  claim every seat, passenger in passengers {
+    result[seat]
+      == if stop == 0 or place_of(passenger, passengers, stop) > 1 {
+        rivals
+      } else if stop == 3 {
+        max(rivals / 2, 1)
+      } else {
+        max(rivals - 1, 1)
+      }
+  }
+
+  // The odds never run backwards, and the card gives nothing away.
+  claim every seat, passenger in passengers {
+    every other, rival in passengers {
+      if stop == 0 or words_left(passenger, stop) <= words_left(rival, stop) {
+        result[seat] <= result[other]
+      }
+    }
+  }
+
+  by_seat(standings(passengers, stop))
+    .map(runner => odds_against(passengers.size - 1, runner.place == 1, stop))
+}
+
+table odds_against(rivals: Odds, leads: Bool, stop: BettingStop) -> Odds {
+  _ | true | 1 or 2 => max(rivals - 1, 1)
+  _ | true | 3      => max(rivals / 2, 1)
+  _ | _    | _      => rivals
+}
+
+test odds_against {
+  4, true, 0  => 4
+  4, true, 1  => 3
+  4, true, 2  => 3
+  4, true, 3  => 2
+  4, false, 3 => 4
+  5, true, 3  => 2
+  1, true, 1  => 1
+  1, true, 3  => 1
+}
 
 test "ties share a place, and the next place is skipped" {
   expect rank([5, 2, 9, 2]).map(runner => (runner.seat, runner.place))

@@ -3,10 +3,10 @@ import random
 import unicode
 import unicode/wrapping
 import ./cabin
-import ./complaint { Stop, top }
+import ./complaint { Stop }
 import ./poem { Poem }
 import ./quarrel { Passenger }
-import ./race
+import ./race { BettingStop }
 import ./steward
 
 const width = 78
@@ -82,21 +82,34 @@ fn indented_table(rows: [List<Text>], alignments: [unicode.Align]) -> Text {
 
 // The runners and their odds, in the order of their seats.
 pub fn race_card(passengers: [Passenger]) -> Text {
+  odds = race.prices(passengers, 0)
   var rows = List<List<Text>>()
   for runner in race.by_seat(race.standings(passengers, 0)) {
     words = runner.words.with_noun("word", "words")
-    rows.push(["{runner.seat + 1}.", passengers[runner.seat].name, words, "{runner.odds()} to 1"])
+    rows.push([
+      "{runner.seat + 1}.",
+      passengers[runner.seat].name,
+      words,
+      "{odds[runner.seat]} to 1",
+    ])
   }
 
   indented_table(rows, [:right, :left, :right, :right])
 }
 
+// Below the top, these have what's needed to place a bet.
 pub fn standings(passengers: [Passenger], stop: Stop, backed: Size) -> Text {
+  odds = BettingStop.of(stop).map(below => race.prices(passengers, below))
   var rows = List<List<Text>>()
   for runner in race.standings(passengers, stop) {
     passenger = passengers[runner.seat]
     var row: List<Text> = [steward.ordinal(runner.place), passenger.name, "{runner.words}"]
-    if stop == top { row.push(passenger.landing.description) }
+    if odds is some(offered) {
+      row.append(["No. {runner.seat + 1}", "{offered[runner.seat]} to 1"])
+    } else {
+      row.push(passenger.landing.description)
+    }
+
     if runner.seat == backed { row.push("<- your bet") }
     rows.push(row)
   }
