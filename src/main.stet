@@ -3,10 +3,12 @@ import cli
 import io
 import unicode
 import ./cabin
-import ./complaint { top, with_mark }
+import ./complaint { top }
 import ./dealer { Dealer }
 import ./poem
+import ./purse { Bet, Purse }
 import ./quarrel
+import ./race
 import ./roster { Roster }
 import ./screen
 import ./steward
@@ -97,15 +99,16 @@ fn take_bet(roster: Roster, edit input: io.Reader, edit dealer: Dealer) -> Size 
 }
 
 fn ride(ticket: Int) {
-  var input = io.stdin(), dealer = Dealer.new(ticket)
+  var input = io.stdin(), dealer = Dealer.new(ticket), purse = Purse.new()
   show(screen.banner("COMPLAINTS OF DECREASING WEIGHT, ticket {ticket}"))
   roster = board(edit input, edit dealer)
   passengers = quarrel.compose(roster.names, edit dealer)
   show(screen.quarrel(passengers, 0))
   show(screen.race_card(passengers))
   backed = take_bet(roster, edit input, edit dealer)
-  stake = with_mark("One barley sugar on {roster.names[backed]}", ".")
-  show(screen.steward_says("{stake} Going up!"))
+  bet = Bet { seat: backed, stake: 1, odds: race.prices(passengers, 0)[backed] }
+  if not purse.place(bet) { panic("the purse starts full") }
+  show(screen.steward_says(steward.repeat_bet(bet, roster.names[backed], purse.sugars)))
 
   for stop in 1..=top {
     Console.print("(Press Enter to go up.)")
@@ -117,7 +120,8 @@ fn ride(ticket: Int) {
     show(screen.standings(passengers, stop, backed))
   }
 
-  show(screen.steward_says(steward.verdict(passengers, backed)))
+  results = purse.settle(passengers)
+  show(screen.reckoning(passengers, results, purse.sugars))
   Console.print("(Press Enter. Somebody small has something to say.)")
   _ = listen(edit input)
   Console.print(screen.recital(poem.compose(passengers, edit dealer)))

@@ -4,7 +4,8 @@ import unicode
 import server/scenarios { CommandResult, run_command, start_command }
 import ./exchanges
 import ./page {
-  Ride, at_the_doors, bare_words, from_the_ground, names_on_card, nth, removed, so_many_words,
+  Ride, at_the_doors, bare_words, from_the_ground, in_purse, names_on_card, names_settled, nth,
+  removed, so_many_words,
 }
 import ./plot { Landing }
 import ./written { Choices }
@@ -58,7 +59,7 @@ test "a name that's taken is turned away" with scenarios {
 test "the steward asks again until the bet is on a runner" with scenarios {
   with_program(() => {
     output = play(1, "Ann, Bo\n\nCy\n3\nbo\n")
-    expect output.count("Not a runner") == 2 and output.contains("You backed Bo")
+    expect output.count("Not a runner") == 2 and names_settled(output) == ["Bo"]
   })
 }
 
@@ -67,7 +68,7 @@ test "a bet by number is on that line of the card" with scenarios {
     (number, name) = each((1, "Ann"), (2, "Bo"), (3, "Cy"))
     output = play(1, "Ann, Bo, Cy\n\n{number}\n")
     expect output.contains("    {number}.  {name} ")
-    expect output.contains("One barley sugar on {name}.") and output.contains("You backed {name},")
+    expect output.contains("One barley sugar on {name}.") and names_settled(output) == [name]
   })
 }
 
@@ -76,7 +77,7 @@ test "the steward's tip can be anybody, and is the bet that's settled" with scen
     outputs = List.filled_by(12, ticket => play(ticket, "Ann, Bo, Cy\n"))
     for name in ["Ann", "Bo", "Cy"] {
       tipped = outputs.filter(output => output.contains("One barley sugar on {name}."))
-      expect not tipped.is_empty() and tipped.all(output => output.contains("You backed {name},"))
+      expect not tipped.is_empty() and tipped.all(output => names_settled(output) == [name])
     }
   })
 }
@@ -106,7 +107,7 @@ test "the ticket that's printed gives the same ride, however the bet is placed" 
   with_program(() => {
     first = run_command("", input: "Ann, Bo\n").stdout
     ticket = first.words().get(6)?.to_int() else panic("no ticket is printed")
-    bet = if first.contains("You backed Ann") { each("Ann", "1") } else { each("Bo", "2") }
+    bet = if names_settled(first) == ["Ann"] { each("Ann", "1") } else { each("Bo", "2") }
     expect play(ticket, "Ann, Bo\n\n{bet}\n") == first
   })
 }
@@ -123,14 +124,14 @@ test "a name that ends in a full stop isn't given another" with scenarios {
   with_program(() => {
     output = play(0, "Ann, Bo Jr., Cy\n\nBo Jr.\n").words().list().join(" ")
     expect output.contains("Manky is a fine word, Bo Jr. Your umbrella")
-    expect output.contains("One barley sugar on Bo Jr. Going up!")
+    expect output.contains("One barley sugar on Bo Jr. That's at 2 to 1")
   })
 }
 
 test "the steward doesn't say your before a name that begins with the" with scenarios {
   with_program(() => {
     output = play(1, "the Vicar, my boss\n\nthe Vicar\n").words().list().join(" ")
-    expect output.contains("You backed the Vicar")
+    expect output.contains("One barley sugar on the Vicar.")
     expect not output.lower_ascii().contains("your the vicar")
   })
 }
@@ -559,15 +560,9 @@ test "on the page, the bet is settled at the odds on the card" (
       expect ground.rows[seat] == ["{seat + 1}.", ride.names[seat], so_many_words(count), odds]
     }
 
-    offered = ground.rows[ride.backed][3].trim_suffix(" to 1")
-    finish = ride.pages[4].place(ride.backed)
-    outcome = if finish == 1 {
-      "and you win! Here are {offered} barley sugars and your own back. Catch."
-    } else {
-      "who came {nth(finish)}. I have already eaten your barley sugar."
-    }
-
-    expect ride.verdict == "STEWARD: You backed {ride.names[ride.backed]}, {outcome}"
+    offered = ground.rows[ride.backed][3].trim_suffix(" to 1").to_int() else panic("no odds")
+    expect ride.bets == [ride.fair_listing(ride.backed, 1, offered)]
+    expect ride.purse == in_purse(9 + ride.fair_return(ride.backed, 1, offered))
   })
 }
 

@@ -14,8 +14,16 @@ pub data Page {
   commentary: Text = "",
 }
 
-// `names` and `backed` are what the player asked for, and the rest is what came back.
-pub data Ride { names: List<Text>, backed: Size, pages: List<Page>, verdict: Text, poem: Text }
+// `names` and `backed` are what the player asked for, and the rest is what came back. `bets` has
+// the steward's list of them, a line each, and `purse` has what he says after it.
+pub data Ride {
+  names: List<Text>,
+  backed: Size,
+  pages: List<Page>,
+  bets: List<Text>,
+  purse: Text,
+  poem: Text,
+}
 
 pub fn read_ride(output: Str, names: [Text], backed: Size) -> Ride {
   (climb, some(recital)) = output.cut_text("reads.\n") else panic("there's no poem")
@@ -26,7 +34,8 @@ pub fn read_ride(output: Str, names: [Text], backed: Size) -> Ride {
     names,
     backed,
     pages: List.filled_by(5, stop => read_page(stops[stop], stop, names.size)),
-    verdict: unwrapped(stops[4][names.size + 5]),
+    bets: stops[4][names.size + 6].lines().map(unwrapped),
+    purse: unwrapped(stops[4][names.size + 7]),
     poem: recital.lines().filter(line => line.starts_with(" ") or line == "").join("\n").trim(),
   }
 }
@@ -146,6 +155,29 @@ pub fn Ride.fair_odds(self, stop: Int, seat: Size) -> Int {
   if odds < 1 { 1 } else { odds }
 }
 
+// What the rules say that a bet returns.
+pub fn Ride.fair_return(self, seat: Size, stake: Int, odds: Int) -> Int {
+  winners = @pages[4].seats_in(1)
+  if not winners.has(seat) { return 0 }
+  share = (stake + stake * odds) / winners.size
+  if share == 0 { 1 } else { share }
+}
+
+// How a bet should appear in the steward's list.
+pub fn Ride.fair_listing(self, seat: Size, stake: Int, odds: Int) -> Text {
+  place = @pages[4].place(seat)
+  tied = @pages[4].seats_in(1).size
+  finish = if place == 1 and tied > 1 { "1st, in a dead heat of {tied}" } else { nth(place) }
+  returned = @fair_return(seat, stake, odds)
+  "{stake} on {@names[seat]} at {odds} to 1 came {finish} returns {returned}"
+}
+
+// The runners in the steward's list of bets.
+pub fn names_settled(output: Str) -> List<Text> {
+  (_, some(rest)) = output.cut_text("Here are your bets.\n\n") else panic("nothing is settled")
+  rest.cut_text("\n\n").0.lines().map(row => cells(row)[1])
+}
+
 pub fn Page.seats_in(self, place: Int) -> List<Int> {
   List.filled_by(@complaints.size, seat => seat).filter(seat => @place(seat) == place)
 }
@@ -156,3 +188,9 @@ pub fn nth(place: Int) -> Text { ["1st", "2nd", "3rd"].get(place - 1) else "{pla
 pub fn so_many_words(count: Int) -> Text {
   if count == 1 { "1 word" } else { "{count} words" }
 }
+
+pub fn so_many_sugars(count: Int) -> Text {
+  if count == 1 { "1 barley sugar" } else { "{count} barley sugars" }
+}
+
+pub fn in_purse(count: Int) -> Text { "STEWARD: You have {so_many_sugars(count)} in your purse." }

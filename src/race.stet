@@ -90,35 +90,30 @@ pub fn runner_in(runners: [Runner], seat: Size) -> Runner {
   runners.first_where(runner => runner.seat == seat) else panic("every seat has a runner")
 }
 
-pub type Outcome = won(odds: Int) | lost(place: Int)
-
-pub fn settle(passengers: [Passenger], backed: Size) -> Outcome {
-  require backed < passengers.size, passengers.size >= 2
-  spec mine = passengers[backed]
-  claim (result is :lost(_))
-    == any rival in passengers { words_left(rival, top) < words_left(mine, top) }
-  claim if result is :won(odds) { odds == passengers.size - 1 }
-  claim if result is :lost(place) { place == place_of(mine, passengers, top) }
-
-  // A winner always gets something, and nobody is told that they lost by coming first.
-  claim if result is :won(odds) { odds >= 1 }
-  claim if result is :lost(place) { place >= 2 }
-
-  if wins(passengers, backed) {
-    :won(prices(passengers, 0)[backed])
-  } else {
-    :lost(runner_in(standings(passengers, top), backed).place)
-  }
+// How many have nobody ahead of them at the top.
+pub spec fn winners(passengers: [Passenger]) -> Int {
+  passengers.count(passenger => place_of(passenger, passengers, top) == 1)
 }
 
-fn wins(passengers: [Passenger], seat: Size) -> Bool {
-  require seat < passengers.size
-  claim result == not any rival in passengers {
-    rival.complaint.version(top).size < passengers[seat].complaint.version(top).size
-  }
+// How many share a win. It's more than one in a dead heat.
+pub type Sharing = Int where it >= 1
+pub type Outcome = won(sharing: Sharing) | lost(place: Int)
 
-  to_beat = weight(passengers[seat], top)
-  passengers.all(rival => weight(rival, top) >= to_beat)
+pub fn outcome(passengers: [Passenger], seat: Size) -> Outcome {
+  require seat < passengers.size
+  spec mine = passengers[seat]
+  claim (result is :lost(_))
+    == any rival in passengers { words_left(rival, top) < words_left(mine, top) }
+  claim if result is :won(sharing) { sharing == winners(passengers) }
+  claim if result is :lost(place) { place == place_of(mine, passengers, top) }
+
+  // Nobody is told that they lost by coming first.
+  claim if result is :lost(place) { place >= 2 }
+
+  words = weight(passengers[seat], top)
+  ahead = passengers.count(rival => weight(rival, top) < words)
+  if ahead > 0 { return :lost(ahead + 1) }
+  :won(passengers.count(rival => weight(rival, top) == words))
 }
 
 // No bet is taken at the top.

@@ -5,6 +5,7 @@ import unicode/wrapping
 import ./cabin
 import ./complaint { Stop }
 import ./poem { Poem }
+import ./purse { Settled }
 import ./quarrel { Passenger }
 import ./race { BettingStop }
 import ./steward
@@ -115,6 +116,27 @@ pub fn standings(passengers: [Passenger], stop: Stop, backed: Size) -> Text {
   }
 
   indented_table(rows, [:right, :left, :right])
+}
+
+// The bets in the order placed, and then the purse.
+pub fn reckoning(passengers: [Passenger], results: [Settled], sugars: Int) -> Text {
+  rows: List<List<Text>> = results.map(result => {
+    bet = result.bet
+    finish = match result.outcome {
+      :won(1) => "came 1st"
+      :won(sharing) => "came 1st, in a dead heat of {sharing}"
+      :lost(place) => "came {steward.ordinal(place)}"
+    }
+
+    name = passengers[bet.seat].name
+    ["{bet.stake} on", name, "at {bet.odds} to 1", finish, "returns {result.returned}"]
+  })
+
+  [
+    steward_says("Weighed in, so far as anybody can be. Here are your bets."),
+    indented_table(rows, [:right, :left, :right]),
+    steward_says("You have {steward.sugars(sugars)} in your purse."),
+  ].join("\n\n")
 }
 
 // The proofs about a complaint's text stop short of this step.

@@ -1,8 +1,9 @@
 // The steward calls the standings like a horse race.
-import ./complaint { UpperStop, punctuate, top }
+import ./complaint { UpperStop, punctuate, top, with_mark }
 import ./dealer { Dealer }
 import ./grammar
 import ./ladder { Slots }
+import ./purse { Bet }
 import ./quarrel { Passenger }
 import ./race { Runner, place_of, words_left }
 
@@ -150,15 +151,11 @@ fn say(remark: Remark, passengers: [Passenger], edit dealer: Dealer) -> Text {
   punctuate(dealer.ladder(grammar.commentary[remark.topic]).words(slots), 0)
 }
 
-// Settles the bet, which is always one barley sugar.
-pub fn verdict(passengers: [Passenger], backed: Size) -> Text {
-  name = passengers[backed].name
-  match race.settle(passengers, backed) {
-    :won(odds) =>
-      "You backed {name}, and you win! Here are {odds} barley sugars and your own back. Catch."
-    :lost(place) =>
-      "You backed {name}, who came {ordinal(place)}. I have already eaten your barley sugar."
-  }
+pub fn sugars(count: Int) -> Text { count.with_noun("barley sugar") }
+
+pub fn repeat_bet(bet: Bet, name: Str, left: Int) -> Text {
+  stake = if bet.stake == 1 { "One barley sugar" } else { sugars(bet.stake) }
+  "{with_mark("{stake} on {name}", ".")} That's at {bet.odds} to 1, and leaves you {left}."
 }
 
 pub fn listed(names: [Text]) -> Text {
