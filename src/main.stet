@@ -8,9 +8,10 @@ import ./dealer { Dealer }
 import ./poem
 import ./purse { Bet, Purse }
 import ./quarrel
-import ./race
+import ./race { Odds }
 import ./roster { Roster }
 import ./screen
+import ./slip { Slip }
 import ./steward
 
 // Passengers on a space elevator complain, until only what they really meant is left.
@@ -75,27 +76,42 @@ fn board(edit input: io.Reader, edit dealer: Dealer) -> Roster {
   roster
 }
 
-// Returns the seat of the passenger that the player backs.
-fn take_bet(roster: Roster, edit input: io.Reader, edit dealer: Dealer) -> Size {
+// Places the bet on a line and repeats it, or else says what's wrong.
+fn take_bet(line: Str, roster: Roster, odds: [Odds], edit purse: Purse) {
+  place(slip.read(line, roster, purse.sugars), roster, odds, edit purse) catch refusal {
+    Console.print(screen.steward_says(steward.refuse_bet(refusal, roster.names.size, purse.sugars)))
+  }
+}
+
+fn place(wanted: Slip, roster: Roster, odds: [Odds], edit purse: Purse) {
+  bet = Bet { seat: wanted.seat, stake: wanted.stake, odds: odds[wanted.seat] }
+  if not purse.place(bet) { fail slip.Refusal.bad_stake }
+  show(screen.steward_says(steward.repeat_bet(bet, roster.names[bet.seat], purse.sugars)))
+}
+
+// Returns the seat of the runner that the player backs first.
+fn take_first_bet(
+  roster: Roster,
+  odds: [Odds],
+  edit purse: Purse,
+  edit input: io.Reader,
+  edit dealer: Dealer,
+) -> Size {
   // This is drawn even if it isn't needed, so that how the bet is placed doesn't change the ride.
   tip = dealer.rng.below(roster.names.size)
-  Console.print(
-    screen.steward_says(
-      "Who will end up with the fewest words? The stake is one barley sugar. Give me a name or a "
-        + "number, or a blank line for my tip."
-    )
-  )
-
-  loop {
+  Console.print(screen.steward_says(steward.invite_first_bet(purse.sugars)))
+  while purse.open.is_empty() {
     line = listen(edit input)
-    if line.is_empty() { return tip }
-    if roster.find(line) is some(seat) { return seat }
-    Console.print(
-      screen.steward_says(
-        "Not a runner, I'm afraid. A name from the card, or a number from 1 to {roster.names.size}."
-      )
-    )
+    if line.is_empty() {
+      place(Slip { seat: tip, stake: 1 }, roster, odds, edit purse) catch _ {
+        panic("nobody rides with an empty purse")
+      }
+    } else {
+      take_bet(line, roster, odds, edit purse)
+    }
   }
+
+  purse.open[0].seat
 }
 
 fn ride(ticket: Int) {
@@ -105,10 +121,7 @@ fn ride(ticket: Int) {
   passengers = quarrel.compose(roster.names, edit dealer)
   show(screen.quarrel(passengers, 0))
   show(screen.race_card(passengers))
-  backed = take_bet(roster, edit input, edit dealer)
-  bet = Bet { seat: backed, stake: 1, odds: race.prices(passengers, 0)[backed] }
-  if not purse.place(bet) { panic("the purse starts full") }
-  show(screen.steward_says(steward.repeat_bet(bet, roster.names[backed], purse.sugars)))
+  backed = take_first_bet(roster, race.prices(passengers, 0), edit purse, edit input, edit dealer)
 
   for stop in 1..=top {
     Console.print("(Press Enter to go up.)")

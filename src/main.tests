@@ -148,6 +148,63 @@ test "a ticket has to be a number" with scenarios {
   with_program(() => { expect run_command("--ticket goose").exit_code == 2 })
 }
 
+// These tests are about the purse.
+
+const five = "Ann, Bo, Cy, Di, Ed"
+
+fn placed(stake: Int, name: Str, odds: Int, left: Int) -> Text {
+  amount = if stake == 1 { "One barley sugar" } else { "{stake} barley sugars" }
+  "STEWARD: {amount} on {name}. That's at {odds} to 1, and leaves you {left}."
+}
+
+fn not_a_runner(runners: Int) -> Text {
+  "STEWARD: Not a runner, I'm afraid. A name from the card, or a number from 1 to {runners}."
+}
+
+fn not_a_stake(left: Int) -> Text {
+  if left == 0 {
+    return "STEWARD: Not a stake I can take. Your purse is empty."
+  }
+
+  "STEWARD: Not a stake I can take. A whole number from 1 to {left}, if you please."
+}
+
+fn read_five(output: Str) -> Ride { page.read_ride(output, ["Ann", "Bo", "Cy", "Di", "Ed"], 0) }
+
+test "the steward explains the purse, the fare and the stakes" with scenarios {
+  with_program(() => {
+    said = page.unwrapped(play(3, "{five}\n\nquit\n"))
+    expect said.contains(each("10 barley sugars", "the fare home is 30", `"3 on"`, `"all on"`))
+  })
+}
+
+test "a bet at the card's odds wins, while the leaders' odds shorten" with scenarios {
+  with_program(() => {
+    ride = read_five(play(3, "{five}\n\nEd\n"))
+    expect ride.pages[0].rows.map(row => row[3]) == List.filled(5, "4 to 1")
+    for (stop, leader, odds) in [(1, "Cy", "3 to 1"), (2, "Ed", "3 to 1"), (3, "Di", "2 to 1")] {
+      for row in ride.pages[stop].rows {
+        expect row[4] == if row[1] == leader { odds } else { "4 to 1" }
+      }
+    }
+
+    expect ride.bets == ["1 on Ed at 4 to 1 came 1st returns 5"] and ride.purse == in_purse(14)
+  })
+}
+
+test "a bad bet takes nothing, and the steward says what's wrong with it" with scenarios {
+  with_program(() => {
+    stakes = "0 on Ann\n11 on Ann\n-1 on Ann\n1.5 on Ann\n{"9".repeat(30)} on Ann"
+    output = play(3, "{five}\n\n{stakes}\n2 on Zed\n2 on 6\nAll on Ann\n")
+    ride = read_five(output)
+    expect ride.pages[0].answers
+      == List.filled(5, not_a_stake(10))
+        + List.filled(2, not_a_runner(5))
+        + [placed(10, "Ann", 4, 0)]
+    expect ride.bets == ["10 on Ann at 4 to 1 came 5th returns 0"] and ride.purse == in_purse(0)
+  })
+}
+
 // These tests are about how names are typed.
 
 fn aboard(count: Int) -> Text {

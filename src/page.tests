@@ -3,7 +3,7 @@
 import unicode
 
 // One stop as it's printed, with each paragraph joined into one line. On the ground, `rows` is the
-// race card, and nothing is adrift or called yet.
+// race card, and nothing is adrift or called yet. `answers` has what the steward says to each bet.
 pub data Page {
   title: Text,
   headings: List<Text>,
@@ -12,6 +12,7 @@ pub data Page {
   cabin: Text = "",
   in_view: List<Text> = [],
   commentary: Text = "",
+  answers: List<Text> = [],
 }
 
 // `names` and `backed` are what the player asked for, and the rest is what came back. `bets` has
@@ -56,7 +57,18 @@ fn read_page(blocks: [Str], stop: Int, speakers: Size) -> Page {
     page.commentary = unwrapped(rest[2])
   }
 
+  if stop < 4 {
+    speeches = read_speeches(rest[if stop == 0 { 1 } else { 4 }..].join("\n"))
+    page.answers = speeches.filter(speech => not speech.contains("the fare home is"))
+  }
+
   page
+}
+
+// What the steward says in a stretch of output, leaving out the prompts in brackets.
+pub fn read_speeches(printed: Str) -> List<Text> {
+  spoken = printed.lines().filter(line => not line.starts_with("(")).join("\n")
+  spoken.split_text("STEWARD:").list()[1..].map(speech => unwrapped("STEWARD:{speech}"))
 }
 
 // The lines between the steward's opening words and the ground level.
@@ -87,7 +99,7 @@ pub fn names_on_card(output: Str) -> List<Text> {
   below_first_stop.lines().filter(line => line.ends_with(" to 1")).map(row => cells(row)[1])
 }
 
-fn unwrapped(paragraph: Str) -> Text { paragraph.words().list().join(" ") }
+pub fn unwrapped(paragraph: Str) -> Text { paragraph.words().list().join(" ") }
 
 fn cells(row: Str) -> List<Text> {
   row.split_text("  ").map(cell => Text(cell.trim())).filter(cell => not cell.is_empty())

@@ -3,9 +3,10 @@ import ./complaint { UpperStop, punctuate, top, with_mark }
 import ./dealer { Dealer }
 import ./grammar
 import ./ladder { Slots }
-import ./purse { Bet }
+import ./purse { Bet, fare_home }
 import ./quarrel { Passenger }
 import ./race { Runner, place_of, words_left }
+import ./slip { Refusal }
 
 // Something worth saying: a section of grammar/steward.txt, who it's about, and their figures.
 data Remark { topic: Text, seats: List<Size>, words: Int = 0, place: Int = 0 }
@@ -152,6 +153,21 @@ fn say(remark: Remark, passengers: [Passenger], edit dealer: Dealer) -> Text {
 }
 
 pub fn sugars(count: Int) -> Text { count.with_noun("barley sugar") }
+
+pub fn invite_first_bet(left: Int) -> Text {
+  "You have {sugars(left)}, and the fare home is {fare_home}. Who will end up with the fewest "
+    + "words? A name or a number stakes one, and \"3 on\" or \"all on\" before it stakes more. A "
+    + "blank line puts one on my tip."
+}
+
+pub fn refuse_bet(refusal: Refusal, runners: Size, left: Int) -> Text {
+  match refusal {
+    :unknown_runner =>
+      "Not a runner, I'm afraid. A name from the card, or a number from 1 to {runners}."
+    :bad_stake if left == 0 => "Not a stake I can take. Your purse is empty."
+    :bad_stake => "Not a stake I can take. A whole number from 1 to {left}, if you please."
+  }
+}
 
 pub fn repeat_bet(bet: Bet, name: Str, left: Int) -> Text {
   stake = if bet.stake == 1 { "One barley sugar" } else { sugars(bet.stake) }
