@@ -114,6 +114,15 @@ fn take_first_bet(
   purse.open[0].seat
 }
 
+fn take_more_bets(roster: Roster, odds: [Odds], edit purse: Purse, edit input: io.Reader) {
+  loop {
+    Console.print("(More bets, one to a line, or a blank line to go up.)")
+    line = listen(edit input)
+    if line.is_empty() { return }
+    take_bet(line, roster, odds, edit purse)
+  }
+}
+
 fn ride(ticket: Int) {
   var input = io.stdin(), dealer = Dealer.new(ticket), purse = Purse.new()
   show(screen.banner("COMPLAINTS OF DECREASING WEIGHT, ticket {ticket}"))
@@ -124,13 +133,12 @@ fn ride(ticket: Int) {
   backed = take_first_bet(roster, race.prices(passengers, 0), edit purse, edit input, edit dealer)
 
   for stop in 1..=top {
-    Console.print("(Press Enter to go up.)")
-    _ = listen(edit input)
+    take_more_bets(roster, race.prices(passengers, stop - 1), edit purse, edit input)
     show(screen.quarrel(passengers, stop))
     view = cabin.view(passengers, stop, edit dealer)
     show(screen.drifting(view, edit dealer.rng))
     show(screen.steward_says(steward.commentary(passengers, stop, backed, edit dealer)))
-    show(screen.standings(passengers, stop, backed))
+    show(screen.standings(passengers, stop, purse))
   }
 
   results = purse.settle(passengers)

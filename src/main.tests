@@ -195,13 +195,95 @@ test "a bet at the card's odds wins, while the leaders' odds shorten" with scena
 test "a bad bet takes nothing, and the steward says what's wrong with it" with scenarios {
   with_program(() => {
     stakes = "0 on Ann\n11 on Ann\n-1 on Ann\n1.5 on Ann\n{"9".repeat(30)} on Ann"
-    output = play(3, "{five}\n\n{stakes}\n2 on Zed\n2 on 6\nAll on Ann\n")
+    output = play(3, "{five}\n\n{stakes}\n2 on Zed\n2 on 6\nAll on Ann\n\nEd\nall on Ed\n")
     ride = read_five(output)
     expect ride.pages[0].answers
       == List.filled(5, not_a_stake(10))
         + List.filled(2, not_a_runner(5))
         + [placed(10, "Ann", 4, 0)]
+    expect ride.pages[1].answers == [not_a_stake(0), not_a_stake(0)]
     expect ride.bets == ["10 on Ann at 4 to 1 came 5th returns 0"] and ride.purse == in_purse(0)
+  })
+}
+
+test "bets are taken at every stop, each at that stop's odds" with scenarios {
+  with_program(() => {
+    output = play(3, "{five}\n\n2 on Ann\n\nCy\n\n3 ON 5\n\n2 on ed\nDi\n")
+    ride = read_five(output)
+    expect ride.pages[..4].map(each => each.answers) == [
+      [placed(2, "Ann", 4, 8)],
+      [placed(1, "Cy", 3, 7)],
+      [placed(3, "Ed", 3, 4)],
+      [placed(2, "Ed", 4, 2), placed(1, "Di", 2, 1)],
+    ]
+    expect ride.bets == [
+      "2 on Ann at 4 to 1 came 5th returns 0",
+      "1 on Cy at 3 to 1 came 3rd returns 0",
+      "3 on Ed at 3 to 1 came 1st returns 12",
+      "2 on Ed at 4 to 1 came 1st returns 10",
+      "1 on Di at 2 to 1 came 3rd returns 0",
+    ]
+    expect ride.purse == in_purse(23) and ride.row(4, 4)[4] == "<- your bet: 5"
+    expect page.story(output) == page.story(play(3, "{five}\n\nAnn\n"))
+  })
+}
+
+test "leaders share the short odds, and a dead heat divides each return" with scenarios {
+  with_program(() => {
+    ride = read_five(play(12, "{five}\n\n3 on Bo\nAnn\n\n\n\n3 on Ed\n"))
+    expect List.filled_by(5, seat => ride.row(1, seat)[4])
+      == ["4 to 1", "4 to 1", "4 to 1", "3 to 1", "3 to 1"]
+    expect ride.bets == [
+      "3 on Bo at 4 to 1 came 1st, in a dead heat of 2 returns 7",
+      "1 on Ann at 4 to 1 came {nth(ride.pages[4].place(0))} returns 0",
+      "3 on Ed at 2 to 1 came 1st, in a dead heat of 2 returns 4",
+    ]
+    expect ride.purse == in_purse(14)
+  })
+}
+
+test "a winning bet returns at least one, however many tie" with scenarios {
+  with_program(() => {
+    output = play(6, "Ann, Bo, Cy\n\nAnn\n\n\n\nCy\n5 on Cy\n")
+    ride = page.read_ride(output, ["Ann", "Bo", "Cy"], 0)
+    expect ride.bets == [
+      "1 on Ann at 2 to 1 came 1st, in a dead heat of 3 returns 1",
+      "1 on Cy at 1 to 1 came 1st, in a dead heat of 3 returns 1",
+      "5 on Cy at 1 to 1 came 1st, in a dead heat of 3 returns 3",
+    ]
+    expect ride.purse == in_purse(8)
+  })
+}
+
+test "a name that looks like a bet is a name" with scenarios {
+  with_program(() => {
+    names: List<Text> = ["Ann", "2 on Ann", "Stratford on Avon"]
+    output = play(3, "{names.join(", ")}\n\n2 on Ann\n3 on Stratford on Avon\n2 on 1\n")
+    expect page.read_ride(output, names, 1).pages[0].answers
+      == [placed(1, names[1], 2, 9), placed(3, names[2], 2, 6), placed(2, "Ann", 2, 4)]
+  })
+}
+
+test "the car waits for a blank line, even with nothing left to stake" with scenarios {
+  with_program(() => {
+    output = play(3, "{five}\n\nall on Ann\n\nEd\nall on Ed\nquit\n")
+    expect output.contains("== STOP 1") and not output.contains("== STOP 2")
+    expect output.ends_with(
+      "(More bets, one to a line, or a blank line to go up.)\nSTEWARD: Mind the step. It is a long one.\n"
+    )
+  })
+}
+
+test "a bet that's typed at the top isn't taken" with scenarios {
+  with_program(() => {
+    expect play(3, "{five}\n\nAnn\n\n\n\n\nall on Ed\n") == play(3, "{five}\n\nAnn\n")
+  })
+}
+
+test "with short names, every line fits the page" (ticket: Int) with scenarios {
+  with_program(() => {
+    output = play(ticket, "Montague, Rosamund, Peregrine, Cordelia, Ed\n\nall on 3\n")
+    expect output.lines().filter(line => unicode.display_width(line) > 78) == []
   })
 }
 
@@ -598,7 +680,7 @@ test "on the page, the standings count the words, give the odds and mark the bet
         }
 
         notes = row[if stop == 4 { 4 } else { 5 }..]
-        expect notes.join(" ") == if seat == ride.backed { "<- your bet" } else { "" }
+        expect notes.join(" ") == if seat == ride.backed { "<- your bet: 1" } else { "" }
       }
     }
   })

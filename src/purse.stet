@@ -44,6 +44,11 @@ pub fn Purse.place(edit self, bet: Bet) -> Bool {
   true
 }
 
+// The total of this ride's stakes on one runner.
+pub fn Purse.staked_on(self, seat: Size) -> Int {
+  @open.filter(bet => bet.seat == seat).sum(bet => bet.stake)
+}
+
 // Pays out on every open bet, and returns them in the order placed.
 pub fn Purse.settle(edit self, passengers: [Passenger]) -> List<Settled> {
   require @open.all(bet => bet.seat < passengers.size)

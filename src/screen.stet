@@ -5,7 +5,7 @@ import unicode/wrapping
 import ./cabin
 import ./complaint { Stop }
 import ./poem { Poem }
-import ./purse { Settled }
+import ./purse { Purse, Settled }
 import ./quarrel { Passenger }
 import ./race { BettingStop }
 import ./steward
@@ -99,7 +99,7 @@ pub fn race_card(passengers: [Passenger]) -> Text {
 }
 
 // Below the top, these have what's needed to place a bet.
-pub fn standings(passengers: [Passenger], stop: Stop, backed: Size) -> Text {
+pub fn standings(passengers: [Passenger], stop: Stop, purse: Purse) -> Text {
   odds = BettingStop.of(stop).map(below => race.prices(passengers, below))
   var rows = List<List<Text>>()
   for runner in race.standings(passengers, stop) {
@@ -111,7 +111,8 @@ pub fn standings(passengers: [Passenger], stop: Stop, backed: Size) -> Text {
       row.push(passenger.landing.description)
     }
 
-    if runner.seat == backed { row.push("<- your bet") }
+    staked = purse.staked_on(runner.seat)
+    if staked > 0 { row.push("<- your bet: {staked}") }
     rows.push(row)
   }
 
