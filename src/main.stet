@@ -16,7 +16,7 @@ import ./steward
 
 // Passengers on a space elevator complain, until only what they really meant is left.
 data Options {
-  ticket: Int?,  // ride this ticket again: the same names give the same quarrel
+  ticket: Int?,  // start on this ticket: the same names give the same quarrel
 }
 
 Options is cli.Cli { ticket as "--ticket N" }
@@ -123,10 +123,7 @@ fn take_more_bets(roster: Roster, odds: [Odds], edit purse: Purse, edit input: i
   }
 }
 
-fn ride(ticket: Int) {
-  var input = io.stdin(), dealer = Dealer.new(ticket), purse = Purse.new()
-  show(screen.banner("COMPLAINTS OF DECREASING WEIGHT, ticket {ticket}"))
-  roster = board(edit input, edit dealer)
+fn ride(roster: Roster, edit purse: Purse, edit input: io.Reader, edit dealer: Dealer) {
   passengers = quarrel.compose(roster.names, edit dealer)
   show(screen.quarrel(passengers, 0))
   show(screen.race_card(passengers))
@@ -145,12 +142,43 @@ fn ride(ticket: Int) {
   show(screen.reckoning(passengers, results, purse.sugars))
   Console.print("(Press Enter. Somebody small has something to say.)")
   _ = listen(edit input)
-  Console.print(screen.recital(poem.compose(passengers, edit dealer)))
+  show(screen.recital(poem.compose(passengers, edit dealer)))
+}
+
+fn wants_another_ride(purse: Purse, edit input: io.Reader) -> Bool {
+  loop {
+    Console.print(screen.steward_says(steward.offer_ride(purse.sugars)))
+    line = listen(edit input)
+    if line.is_empty() { return false }
+    if line.equals_no_case_ascii("again") { return true }
+  }
+}
+
+// Each ride has a dealer of its own, so that it's the ride that a fresh start would get.
+fn issue_ticket(ticket: Int) -> Dealer {
+  show(screen.banner("COMPLAINTS OF DECREASING WEIGHT, ticket {ticket}"))
+  Dealer.new(ticket)
+}
+
+fn spend_day(first_ticket: Int) {
+  var input = io.stdin(), purse = Purse.new(), ticket = first_ticket, rides = 0
+  var dealer = issue_ticket(ticket)
+  roster = board(edit input, edit dealer)
+  loop {
+    ride(roster, edit purse, edit input, edit dealer)
+    rides += 1
+    if purse.ending() is not none or not wants_another_ride(purse, edit input) { break }
+    ticket = ticket.checked_add(1) else 0
+    dealer = issue_ticket(ticket)
+  }
+
+  ending = purse.ending() else :called_it_a_day
+  Console.print(screen.steward_says(steward.farewell(ending, rides, purse.sugars)))
 }
 
 fn main() -> u8 {
   options = cli.read<Options>("complaints") catch e { return cli.report(e) }
-  ride(options.ticket else Random.below(1_000_000)) catch e {
+  spend_day(options.ticket else Random.below(1_000_000)) catch e {
     match e {
       Quit(_) => Console.print(screen.steward_says("Mind the step. It is a long one."))
       io.Error(reason) => return io.report(1, "complaints: {reason}")

@@ -4,8 +4,8 @@ import unicode
 import server/scenarios { CommandResult, run_command, start_command }
 import ./exchanges
 import ./page {
-  Ride, at_the_doors, bare_words, from_the_ground, in_purse, names_on_card, names_settled, nth,
-  removed, so_many_words,
+  Ride, after_the_poem, at_the_doors, bare_words, from_the_ground, in_purse, names_on_card,
+  names_settled, nth, removed, rides_in, so_many_words,
 }
 import ./plot { Landing }
 import ./written { Choices }
@@ -169,6 +169,29 @@ fn not_a_stake(left: Int) -> Text {
   "STEWARD: Not a stake I can take. A whole number from 1 to {left}, if you please."
 }
 
+fn offer(left: Int) -> Text {
+  "STEWARD: You are {30 - left} short of the fare home. Say again for another ride, or give me a "
+    + "blank line to call it a day."
+}
+
+fn farewell(left: Int, rides: Int) -> Text {
+  ending = if left == 0 {
+    "so you must take the stairs. There are two hundred million of them, but the first few are no "
+      + "effort at all."
+  } else if left < 30 {
+    "and you are calling it a day. Up here it is always day, so I shall put you down as lost "
+      + "property. Somebody may claim you."
+  } else {
+    "and you have made the fare home! Do sit down before we land. Everything that you didn't say "
+      + "up here will weigh a ton."
+  }
+
+  "STEWARD: {page.so_many_sugars(left)} after {rides} ride{if rides == 1 { "" } else { "s" }}, {ending}"
+}
+
+// The blank lines that go from the ground to the top, and hear the poem.
+const to_the_end = "\n\n\n\n\n"
+
 fn read_five(output: Str) -> Ride { page.read_ride(output, ["Ann", "Bo", "Cy", "Di", "Ed"], 0) }
 
 test "the steward explains the purse, the fare and the stakes" with scenarios {
@@ -180,7 +203,8 @@ test "the steward explains the purse, the fare and the stakes" with scenarios {
 
 test "a bet at the card's odds wins, while the leaders' odds shorten" with scenarios {
   with_program(() => {
-    ride = read_five(play(3, "{five}\n\nEd\n"))
+    output = play(3, "{five}\n\nEd\n")
+    ride = read_five(output)
     expect ride.pages[0].rows.map(row => row[3]) == List.filled(5, "4 to 1")
     for (stop, leader, odds) in [(1, "Cy", "3 to 1"), (2, "Ed", "3 to 1"), (3, "Di", "2 to 1")] {
       for row in ride.pages[stop].rows {
@@ -189,6 +213,7 @@ test "a bet at the card's odds wins, while the leaders' odds shorten" with scena
     }
 
     expect ride.bets == ["1 on Ed at 4 to 1 came 1st returns 5"] and ride.purse == in_purse(14)
+    expect after_the_poem(output) == [offer(14), farewell(14, 1)]
   })
 }
 
@@ -203,6 +228,7 @@ test "a bad bet takes nothing, and the steward says what's wrong with it" with s
         + [placed(10, "Ann", 4, 0)]
     expect ride.pages[1].answers == [not_a_stake(0), not_a_stake(0)]
     expect ride.bets == ["10 on Ann at 4 to 1 came 5th returns 0"] and ride.purse == in_purse(0)
+    expect after_the_poem(output) == [farewell(0, 1)]
   })
 }
 
@@ -284,6 +310,48 @@ test "with short names, every line fits the page" (ticket: Int) with scenarios {
   with_program(() => {
     output = play(ticket, "Montague, Rosamund, Peregrine, Cordelia, Ed\n\nall on 3\n")
     expect output.lines().filter(line => unicode.display_width(line) > 78) == []
+  })
+}
+
+test "the purse carries over to the next ticket, and exactly 30 is the fare home" with scenarios {
+  with_program(() => {
+    output = play(3, "{five}\n\nEd\n{to_the_end}what\nAGAIN\n4 on Ed\n{to_the_end}again\n")
+    [first, second] = rides_in(output) else panic("not two rides")
+    expect after_the_poem(first) == [offer(14), offer(14)]
+    expect second.starts_with("4 =") and not second.contains("Who is travelling?")
+    expect read_five(second).bets == ["4 on Ed at 4 to 1 came 1st returns 20"]
+    expect after_the_poem(second) == [farewell(30, 2)]
+    expect page.story(second) == page.story(play(4, "{five}\n\nEd\n"))
+  })
+}
+
+test "29 is short of the fare, and 1 is enough for another ride" with scenarios {
+  with_program(() => {
+    (bets, left) = each(("5 on Ed\nAnn", 29), ("9 on Ann", 1))
+    expect after_the_poem(play(3, "{five}\n\n{bets}\n")) == [offer(left), farewell(left, 1)]
+  })
+}
+
+test "strangers ride again, and after the largest ticket comes 0" with scenarios {
+  with_program(() => {
+    output = play(Int.max_value(), "Ann\n\n\n{to_the_end}again\n")
+    [first, second] = rides_in(output) else panic("not two rides")
+    names = names_on_card(first)
+    expect names.size == 5 and names_on_card(second) == names
+    expect second.starts_with("0 =") and not second.contains("In you get")
+
+    fresh = play(0, names.join(", "))
+    expect names_settled(second) == names_settled(fresh) and page.story(second) == page.story(fresh)
+  })
+}
+
+test "quit leaves from the offer of another ride, and from that ride" with scenarios {
+  with_program(() => {
+    answers = "{five}\n\nEd\n{to_the_end}{each("", "what\n", "again\n", "again\nAnn\nBo\n")}"
+    output = play(3, "{answers}QUIT\nagain\n")
+    before = output.strip_suffix("STEWARD: Mind the step. It is a long one.\n") else panic("stuck")
+    expect play(3, answers).starts_with(before) and before.count("\n== STOP") == 3
+    expect not before.contains("after 1 ride")
   })
 }
 
@@ -532,6 +600,7 @@ test "unseen marks change nothing, wherever they are in whatever is typed" (
     "Ann and me, Bo Po, ann\n \nCy\n bo po \n",
     "Ann,Bo\r\n\r\n2\r\n\r\n quit\r\n",
     "Ann\n\n\n\n\n\n\nQUIT\n",
+    "Ann,Bo\n\n2 on Bo\n1 on 1\n\n\n\n\n\nagain\nall on Ann\nquit\n",
     "\nquit\n",
     "quit\n",
   )

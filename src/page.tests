@@ -90,6 +90,16 @@ pub fn story(output: Str) -> Text {
   told + recital.cut_text("Nobody complains.").0
 }
 
+// Cuts a day into its rides, each of which begins with its ticket number.
+pub fn rides_in(output: Str) -> List<Text> {
+  output.split_text("== COMPLAINTS OF DECREASING WEIGHT, ticket ").map(ride => Text(ride))[1..]
+}
+
+// What the steward says after a ride's poem.
+pub fn after_the_poem(output: Str) -> List<Text> {
+  read_speeches(output.cut_text("The doors open.\n").1 else panic("the doors stay shut"))
+}
+
 pub fn from_the_ground(output: Str) -> Text {
   output.cut_text("== GROUND LEVEL").1 else panic("the doors never close")
 }

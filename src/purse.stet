@@ -12,6 +12,8 @@ pub type Stake = Int where it >= 1
 pub data Bet { seat: Size, stake: Stake, odds: Odds }
 pub data Settled { bet: Bet, outcome: Outcome, returned: Int }
 
+pub type Ending = fare_home | stairs | called_it_a_day
+
 // `open` has this ride's bets in the order placed, and `settled` has those of earlier rides.
 pub type Purse {
   pub readonly sugars: Int,
@@ -62,6 +64,15 @@ pub fn Purse.settle(edit self, passengers: [Passenger]) -> List<Settled> {
   @open.clear()
   @settled = proof_only(@settled + results)
   results
+}
+
+// How the day has to end after a ride. Returns none if that's up to the player.
+pub fn Purse.ending(self) -> Ending? {
+  claim (result == :fare_home) == (@sugars >= 30)
+  claim (result == :stairs) == (@sugars == 0)
+  claim (result is none) == (1 <= @sugars <= 29)
+
+  if @sugars >= fare_home { :fare_home } else if @sugars == 0 { :stairs } else { none }
 }
 
 spec fn is_fairly_settled(settled: Settled, passengers: [Passenger]) -> Bool {

@@ -3,7 +3,7 @@ import ./complaint { UpperStop, punctuate, top, with_mark }
 import ./dealer { Dealer }
 import ./grammar
 import ./ladder { Slots }
-import ./purse { Bet, fare_home }
+import ./purse { Bet, Ending, fare_home }
 import ./quarrel { Passenger }
 import ./race { Runner, place_of, words_left }
 import ./slip { Refusal }
@@ -172,6 +172,26 @@ pub fn refuse_bet(refusal: Refusal, runners: Size, left: Int) -> Text {
 pub fn repeat_bet(bet: Bet, name: Str, left: Int) -> Text {
   stake = if bet.stake == 1 { "One barley sugar" } else { sugars(bet.stake) }
   "{with_mark("{stake} on {name}", ".")} That's at {bet.odds} to 1, and leaves you {left}."
+}
+
+pub fn offer_ride(left: Int) -> Text {
+  "You are {fare_home - left} short of the fare home. Say again for another ride, or give me a "
+    + "blank line to call it a day."
+}
+
+pub fn farewell(ending: Ending, rides: Int, left: Int) -> Text {
+  tally = "{sugars(left)} after {rides.with_noun("ride")}"
+  match ending {
+    :fare_home =>
+      "{tally}, and you have made the fare home! Do sit down before we land. Everything that you "
+        + "didn't say up here will weigh a ton."
+    :stairs =>
+      "{tally}, so you must take the stairs. There are two hundred million of them, but the first "
+        + "few are no effort at all."
+    :called_it_a_day =>
+      "{tally}, and you are calling it a day. Up here it is always day, so I shall put you down as "
+        + "lost property. Somebody may claim you."
+  }
 }
 
 pub fn listed(names: [Text]) -> Text {

@@ -2,6 +2,12 @@
 # Rides the built program, $PROGRAM, to the top.
 set -eu
 
+# The poem is read to its end, and the steward's farewell comes last.
+rode_once() {
+  grep -qx 'Nobody complains. The doors open.' out
+  grep '^STEWARD' out | tail -n 1 | grep -q 'barley sugars after 1 ride,'
+}
+
 printf 'Ann, Bo\nCy\n\n' | "$PROGRAM" > out
 grep -q '^== THE TOP' out
 grep -q '^Cy, to Bo:' out
@@ -12,7 +18,7 @@ grep -q -- --ticket out
 # There's no limit on names, so try far more than there are voices.
 seq -f 'Rider%g' 2000 | "$PROGRAM" > out
 test "$(grep -c '^Rider[0-9]*, .*to .*:$' out)" = 10000
-test "$(tail -n 1 out)" = 'Nobody complains. The doors open.'
+rode_once
 
 # They may all be on one line, each with a mark of direction and a pronoun to refuse.
 seq -f "Rider%g$(printf '\342\200\216') and me and" 2000 | tr '\n' ' ' | "$PROGRAM" > out
@@ -21,5 +27,5 @@ test "$(grep -c 'put "me" on the card' out)" = 2000
 
 # There's no limit on their length either, and they needn't be valid text.
 { head -c 100000 /dev/zero | tr '\0' x; printf ',\377\033[2J\n'; } | "$PROGRAM" > out
-test "$(tail -n 1 out)" = 'Nobody complains. The doors open.'
+rode_once
 if grep -q "$(printf '\033')" out; then echo 'an escape got through'; exit 1; fi
