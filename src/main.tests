@@ -355,6 +355,143 @@ test "quit leaves from the offer of another ride, and from that ride" with scena
   })
 }
 
+// A model of a whole day, from the rules alone. It knows what each line was meant as, and takes the
+// word counts from a ride on the same ticket with no bet but the tip.
+
+type SmallCar = Int where 2 <= it <= 7
+type TypedStake = Int where -1 <= it <= 12
+type Amount = unsaid | number(TypedStake) | all
+type Fancy = seat(u8) | winner | nobody
+data Wager { amount: Amount, fancy: Fancy, by_number: Bool }
+
+// What's typed on the ground and at stops 1 to 3, on each ride that the player means to take.
+type Wagers = List<Wager> where it.size <= 3
+type Plan = List<[Wagers; 4]> where 1 <= it.size <= 3
+
+data ModelBet { stop: Int, seat: Size, stake: Int, odds: Int }
+
+// `answers` has what the steward should say at each stop, and `left` is the purse after settling.
+data ModelRide { typed: Text, answers: List<List<Text>>, bets: List<ModelBet>, left: Int }
+
+fn Wager.seat(self, race: Ride) -> Size? {
+  match @fancy {
+    :seat(pick) => Int(pick) % race.names.size
+    :winner => race.pages[4].seats_in(1)[0]
+    :nobody => none
+  }
+}
+
+fn Wager.line(self, race: Ride) -> Text {
+  seat = @seat(race) else race.names.size
+  runner = if @by_number { "{seat + 1}" } else { race.names.get(seat) else "Zed" }
+  match @amount {
+    :unsaid => "{runner}\n"
+    :number(stake) => "{stake} on {runner}\n"
+    :all => "all on {runner}\n"
+  }
+}
+
+fn ModelRide.bet(edit self, race: Ride, stop: Int, seat: Size, amount: Amount) {
+  stake = match amount {
+    :unsaid => 1
+    :number(typed) => typed
+    :all => @left
+  }
+
+  if stake < 1 or stake > @left {
+    @answers[stop].push(not_a_stake(@left))
+    return
+  }
+
+  odds = race.fair_odds(stop, seat)
+  @left -= stake
+  @bets.push(ModelBet { stop, seat, stake, odds })
+  @answers[stop].push(placed(stake, race.names[seat], odds, @left))
+}
+
+// The tip is `race.backed`.
+fn model_ride(race: Ride, wagers: [Wagers], left: Int) -> ModelRide {
+  var model = ModelRide { typed: "", answers: [[], [], [], []], bets: [], left }
+  for stop, here in wagers {
+    for wager in here {
+      model.typed.add(wager.line(race))
+      if wager.seat(race) is some(seat) {
+        model.bet(race, stop, seat, wager.amount)
+      } else {
+        model.answers[stop].push(not_a_runner(race.names.size))
+      }
+    }
+
+    if model.bets.is_empty() {
+      model.typed.add("\n")
+      model.bet(race, stop, race.backed, :unsaid)
+    }
+
+    model.typed.add("\n")
+  }
+
+  model.left += model.bets.sum(bet => race.fair_return(bet.seat, bet.stake, bet.odds))
+  model
+}
+
+fn expect_as_modelled(ride: Ride, model: ModelRide) {
+  expect ride.pages[..4].map(each => each.answers) == model.answers
+  expect ride.bets == model.bets.map(bet => ride.fair_listing(bet.seat, bet.stake, bet.odds))
+  expect ride.purse == in_purse(model.left)
+  for bet in model.bets {
+    shown = if bet.stop == 0 {
+      ride.pages[0].rows[bet.seat][3]
+    } else {
+      ride.row(bet.stop, bet.seat)[4]
+    }
+
+    expect shown == "{bet.odds} to 1"
+  }
+
+  for stop in 1..=4 {
+    for seat in 0..ride.names.size {
+      staked = model.bets.filter(bet => bet.seat == seat and bet.stop < stop).sum(bet => bet.stake)
+      notes = ride.row(stop, seat)[if stop == 4 { 4 } else { 5 }..]
+      expect notes.join(" ") == if staked == 0 { "" } else { "<- your bet: {staked}" }
+    }
+  }
+}
+
+test "a day of any bets goes as the model says, and they change nothing in the story" (
+  first_ticket: i32,
+  size: SmallCar,
+  plan: Plan,
+) with scenarios {
+  names = List.filled_by(size, seat => Text(["Ann", "Bo", "Cy", "Di", "Ed", "Flo", "Gus"][seat]))
+  boarding = "{names.join(", ")}\n\n"
+  with_program(() => {
+    var models = List<ModelRide>(), left = 10
+    for at, wagers in plan {
+      if left == 0 or left >= 30 { break }
+      tipped = play(Int(first_ticket) + at, boarding)
+      tip = names.find(names_settled(tipped)[0]) else panic("the tip isn't aboard")
+      model = model_ride(page.read_ride(tipped, names, tip), wagers, left)
+      left = model.left
+      models.push(model)
+    }
+
+    rides =
+      rides_in(play(first_ticket, boarding + models.map(each => each.typed).join("\nagain\n")))
+    expect rides.size == models.size
+    for at, model in models {
+      (ticket, first) = (Int(first_ticket) + at, model.bets[0].seat)
+      expect rides[at].starts_with("{ticket} =")
+      expect_as_modelled(page.read_ride(rides[at], names, first), model)
+      expect page.story(rides[at]) == page.story(play(ticket, boarding + names[first]))
+
+      var closing = List<Text>()
+      if 0 < model.left < 30 { closing.push(offer(model.left)) }
+      if at == models.size - 1 { closing.push(farewell(model.left, models.size)) }
+      expect after_the_poem(rides[at]) == closing
+    }
+  })
+}
+
 // These tests are about how names are typed.
 
 fn aboard(count: Int) -> Text {
