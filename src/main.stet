@@ -124,6 +124,9 @@ fn take_more_bets(roster: Roster, odds: [Odds], edit purse: Purse, edit input: i
 }
 
 fn ride(roster: Roster, edit purse: Purse, edit input: io.Reader, edit dealer: Dealer) {
+  // No bet is left over, to be settled on the next ride's race.
+  claim if succeeds { purse.open.is_empty() }
+
   passengers = quarrel.compose(roster.names, edit dealer)
   show(screen.quarrel(passengers, 0))
   show(screen.race_card(passengers))

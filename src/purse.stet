@@ -53,7 +53,6 @@ pub fn Purse.staked_on(self, seat: Size) -> Int {
 
 // Pays out on every open bet, and returns them in the order placed.
 pub fn Purse.settle(edit self, passengers: [Passenger]) -> List<Settled> {
-  require @open.all(bet => bet.seat < passengers.size)
   claim result.map(each => each.bet) == old @open and @open.is_empty()
   claim every each in result { is_fairly_settled(each, passengers) }
   claim @sugars == old @sugars + result.sum(each => each.returned)
