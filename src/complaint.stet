@@ -47,6 +47,13 @@ fn fallen_between(words: [Word], low: Stop, high: Stop) -> List<Text> {
 
 pub fn Complaint.version(self, stop: Stop) -> List<Text> { surviving(@words, stop) }
 
+// Counts a version's words without copying them.
+pub fn Complaint.word_count(self, stop: Stop) -> Int {
+  claim result == @version(stop).size
+
+  @words.count(word => word.marks.size > stop)
+}
+
 // Returns the words that are lost on the way up to this stop from the one below.
 pub fn Complaint.dropped(self, stop: UpperStop) -> List<Text> {
   fallen_between(@words, stop - 1, stop)

@@ -5,7 +5,7 @@ import ./quarrel { Passenger }
 // Runners with the same number of words share a place.
 pub data Runner { seat: Size, words: Int, place: Int }
 
-pub fn weight(passenger: Passenger, stop: Stop) -> Int { passenger.complaint.version(stop).size }
+pub fn weight(passenger: Passenger, stop: Stop) -> Int { passenger.complaint.word_count(stop) }
 
 pub spec fn words_left(passenger: Passenger, stop: Stop) -> Int {
   passenger.complaint.version(stop).size
