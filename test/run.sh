@@ -29,3 +29,19 @@ test "$(grep -c 'put "me" on the card' out)" = 2000
 { head -c 100000 /dev/zero | tr '\0' x; printf ',\377\033[2J\n'; } | "$PROGRAM" > out
 rode_once
 if grep -q "$(printf '\033')" out; then echo 'an escape got through'; exit 1; fi
+
+# A crowd takes the whole purse in single bets, and refuses any number more, of any length.
+{
+  seq -f 'Rider%g' 2000
+  echo
+  head -c 100000 /dev/zero | tr '\0' 9
+  echo ' on Rider1'
+  seq -f '1 on Rider%g' 2000
+} | "$PROGRAM" --ticket 1 > out
+test "$(grep -c '^    1 on  Rider[0-9]*  *at 1999 to 1  came' out)" = 10
+test "$(grep -c '^STEWARD: Not a stake' out)" = 1991
+rode_once
+
+# Two wins make the fare home.
+printf 'Ann, Bo, Cy, Di, Ed\n\nEd\n\n\n\n\n\nagain\n4 on Ed\n' | "$PROGRAM" --ticket 3 > out
+grep -q '^STEWARD: 30 barley sugars after 2 rides, and you have made the fare home!' out
