@@ -1,9 +1,10 @@
 # Notes
 
 ## Open questions
-- Should a passenger called "quit" be backed by that name alone? A line that's wholly a name is
-  "always that name", but `quit` leaves "from any prompt". For now it leaves, as it always has, and
-  `1 on quit` or the card number backs him.
+- May a suggested title use words that the child hasn't got? The ticket doesn't say so, and the
+  brief and rule 3 say that she uses only dropped words. So for now the steward refuses a word that
+  nobody dropped, or that the title and the stanzas together would use more often than it was
+  dropped.
 
 ## Rules that must always hold
 1. Each version of a complaint is the one before with some words taken out. Nothing is added,
@@ -13,6 +14,7 @@
    that README.md lists, and with or without "the". The limit is that only a whole name is refused
    as a pronoun: "me & Bo", "me." and a name of joiners alone stay as typed, however they read.
 3. The child uses only words that were really dropped, and none more often than it was dropped.
+   That goes for the whole poem, with her title or with mine.
 4. The steward's counts are the words on the page, and a bet wins exactly when nobody ends up
    with fewer words than its runner. So a tie for the fewest is a dead heat, in which a bet on any
    of them wins.
@@ -20,14 +22,15 @@
    and things.
 6. Rides land in many different places, among them confessions, threats and proposals of marriage.
 7. The same passengers in the same order, with the same ticket and the same runner backed first, get
-   the same complaints, drifting words, commentary and poem as they did before there was a purse.
-   That holds whatever I stake or bet later, however the list was separated, and whatever was
-   refused or dropped from it.
+   the same complaints, drifting words, commentary and stanzas as they did before there was a purse,
+   and the same title unless mine is taken. That holds whatever I stake, suggest or bet later,
+   however the list was separated, and whatever was refused or dropped from it.
 8. My purse is always 10, less every stake, plus every return, and never goes below nothing.
 9. Each bet is settled once, at the odds shown when I placed it.
+10. Nothing that I suggest as a title changes my purse or a later ride.
 
 ## Other rules that a player would notice
-README.md gives the stakes, the odds, the returns and the endings.
+README.md gives the stakes, the odds, the returns, the endings and how a title is typed.
 - There are four stops above the ground, the last of which is the top.
 - Passengers speak in the order they were named, in exchanges of two or three. On the ground,
   everybody but the first takes up the last speaker's insult, and appeals to a grander authority.
@@ -35,7 +38,7 @@ README.md gives the stakes, the odds, the returns and the endings.
 - Any number may ride. Voices and possessions only repeat once they've all been used. With fewer
   than two names, the steward fills the car to five with strangers.
 - Names that differ only in case or extra spaces are the same passenger, who boards once. A name
-  can't hold a comma, and a line that says only `quit` always quits.
+  can't hold a comma.
 - A line that holds nothing but the unseen marks that README.md lists is blank.
 - "and" separates names when it has a space, a comma or an end of the line on each side. A tab or a
   no-break space counts as a space. Empty pieces are skipped, and a line of separators alone isn't
@@ -53,7 +56,8 @@ README.md gives the stakes, the odds, the returns and the endings.
   speaks of the runner.
 - A blank line for a ride's first bet puts one on the steward's tip, which is random. His commentary
   follows the runner backed first.
-- The car waits for a blank line even when my purse is empty. No bet is taken at the top.
+- The car waits for a blank line even when my purse is empty. No bet is taken at the top, where a
+  line is read as a title.
 - The standings show my stake only beside the runners that I've backed on this ride.
 - The next ride is the one that the same names, typed in full, get on the next ticket. After the
   largest ticket comes 0. A first ride on which strangers board isn't the one that their names would
@@ -64,3 +68,8 @@ README.md gives the stakes, the odds, the returns and the endings.
   and then the day.
 - The poem has a title and four stanzas, and the title is made of dropped words too. If the child
   runs short of words, a stanza may be a single one.
+- A word of my title stands for any dropped word that differs only in case, in how an accent was
+  typed, or in the marks at its end, so "jr" is the "Jr." of "Bo Jr.". A curly apostrophe isn't a
+  straight one. The words of her own title are free for mine.
+- The steward gives one reason for refusing a title: its length, or else the first word that she
+  can't supply.
