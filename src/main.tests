@@ -290,6 +290,15 @@ test "a name that looks like a bet is a name" with scenarios {
   })
 }
 
+test "a passenger called quit can be backed, but quit alone still leaves" with scenarios {
+  with_program(() => {
+    output = play(3, "Ann, quit\n\n{each("1 on quit", "2")}\n\n\n\n\nQUIT\n")
+    expect names_settled(output) == ["quit"] and not output.contains("A child,")
+    expect output.ends_with("It is a long one.\n")
+    expect not play(3, "Ann, quit\n\nquit\n").contains("One barley sugar on")
+  })
+}
+
 test "the car waits for a blank line, even with nothing left to stake" with scenarios {
   with_program(() => {
     output = play(3, "{five}\n\nall on Ann\n\nEd\nall on Ed\nquit\n")
