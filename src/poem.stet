@@ -11,7 +11,7 @@ import ./quarrel { Passenger }
 pub data Poem { words: List<Word> } where words.all(word => word.marks.size > 0)
 
 // How many of each word there are.
-type Tally = Map<Text, Int>
+pub type Tally = Map<Text, Int>
 
 const parts: List<Text> = ["title", "opening", "middle", "turn", "ending"]
 
@@ -50,7 +50,7 @@ pub fn compose(passengers: [Passenger], edit dealer: Dealer) -> Poem {
   Poem { words }
 }
 
-fn supply(adrift: Tally, text: Text) -> Int { adrift.get(text) else 0 }
+pub fn supply(adrift: Tally, text: Text) -> Int { adrift.get(text) else 0 }
 
 fn tally(words: [Text]) -> Tally {
   claim every text: Text { supply(result, text) == words.count_of(text) }
@@ -113,6 +113,15 @@ fn choose_word(token: Token, so_far: [Word], vocabulary: Lexicon, edit dealer: D
   }))
 }
 
+// The title runs up to the first blank line.
+fn Poem.title_size(self) -> Size {
+  last = @words.find_where(word => word.gap == :stanza) else return @words.size
+  last + 1
+}
+
+// The words under the title.
+pub fn Poem.stanzas(self) -> [Word] { @words[@title_size()..] }
+
 // The title comes first, in capitals, and there's a blank line between stanzas.
 pub fn Poem.text(self) -> Text {
   spec printed = result.word_list()
@@ -121,10 +130,10 @@ pub fn Poem.text(self) -> Text {
     is_printing_of(printed[at], word.text) or is_printing_of(printed[at], word.text.upper_ascii())
   }
 
-  title_end = @words.find_where(word => word.gap == :stanza) else @words.size
+  title_size = @title_size()
   words = List.filled_by(@words.size, at => {
     word = @words[at]
-    if at <= title_end { Word { ..word, text: word.text.upper_ascii() } } else { word }
+    if at < title_size { Word { ..word, text: word.text.upper_ascii() } } else { word }
   })
 
   punctuate(words, 0)

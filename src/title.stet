@@ -1,8 +1,13 @@
-// Reads a title as the player suggests it.
+// Reads a title as the player suggests it. Like the rest of the poem, it has to be made of words
+// that were dropped.
 import printf
 import unicode
+import ./cabin
+import ./poem { Poem, Tally, supply }
+import ./quarrel { Passenger }
 
-pub type Refusal = no_words | too_long
+// A word is `used_up` if it was dropped, but too seldom for both the title and the stanzas.
+pub type Refusal = no_words | too_long | not_dropped(Text) | used_up(Text)
 
 const most_words = 4
 const closing_marks = ascii_set(",.:;?!")
@@ -17,10 +22,25 @@ fn words_in(line: Str) -> List<Text> {
   words.filter(word => not word.is_empty())
 }
 
+// Counts what the stanzas leave of each dropped word, in capitals. Her own title takes nothing,
+// since it would make way.
+pub fn spare_words(hers: Poem, passengers: [Passenger]) -> Tally {
+  var spare = Tally()
+  for word in cabin.adrift(passengers) { spare.increment(in_capitals(word)) }
+  for word in hers.stanzas() { spare.get_or_insert(in_capitals(word.text), 0) -= 1 }
+  spare
+}
+
 // Returns the title's words, in capitals.
-pub fn read(line: Str) -> List<Text> {
+pub fn read(line: Str, spare: Tally) -> List<Text> {
   words = words_in(line)
   if words.is_empty() { fail Refusal.no_words }
   if words.size > most_words { fail Refusal.too_long }
+  for word in words {
+    if words.count(each => each == word) > supply(spare, word) {
+      fail if spare.has(word) { Refusal.used_up(word) } else { Refusal.not_dropped(word) }
+    }
+  }
+
   words
 }
