@@ -5,14 +5,15 @@ import unicode
 import ./cabin
 import ./complaint { top }
 import ./dealer { Dealer }
-import ./poem
+import ./poem { Poem }
 import ./purse { Bet, Purse }
-import ./quarrel
+import ./quarrel { Passenger }
 import ./race { Odds }
 import ./roster { Roster }
 import ./screen
 import ./slip { Slip }
 import ./steward
+import ./title
 
 // Passengers on a space elevator complain, until only what they really meant is left.
 data Options {
@@ -123,6 +124,31 @@ fn take_more_bets(roster: Roster, odds: [Odds], edit purse: Purse, edit input: i
   }
 }
 
+fn ask_for_title(edit input: io.Reader) -> Text {
+  Console.print("(Suggest a title in dropped words, or give a blank line to leave it to her.)")
+  listen(edit input)
+}
+
+// Returns the poem that she'll read.
+fn take_title(take hers: Poem, passengers: [Passenger], edit input: io.Reader) -> Poem {
+  var line = ask_for_title(edit input)
+  if line.is_empty() { return hers }
+
+  // This is slow in a crowd, so it's done once, and only if there's a suggestion.
+  spare = title.spare_words(hers, passengers)
+  while not line.is_empty() {
+    words = title.read(line, spare) catch refusal {
+      Console.print(screen.steward_says(steward.refuse_title(refusal)))
+      line = ask_for_title(edit input)
+      continue
+    }
+
+    return hers.with_title(words)
+  }
+
+  hers
+}
+
 fn ride(roster: Roster, edit purse: Purse, edit input: io.Reader, edit dealer: Dealer) {
   // No bet is left over, to be settled on the next ride's race.
   claim if succeeds { purse.open.is_empty() }
@@ -143,9 +169,9 @@ fn ride(roster: Roster, edit purse: Purse, edit input: io.Reader, edit dealer: D
 
   results = purse.settle(passengers)
   show(screen.reckoning(passengers, results, purse.sugars))
-  Console.print("(Press Enter. Somebody small has something to say.)")
-  _ = listen(edit input)
-  show(screen.recital(poem.compose(passengers, edit dealer)))
+  Console.print("(Somebody small has a poem to read.)")
+  hers = poem.compose(passengers, edit dealer)
+  show(screen.recital(take_title(hers, passengers, edit input)))
 }
 
 fn wants_another_ride(purse: Purse, edit input: io.Reader) -> Bool {

@@ -4,8 +4,8 @@ import unicode
 import server/scenarios { CommandResult, run_command, start_command }
 import ./exchanges
 import ./page {
-  Ride, after_the_poem, at_the_doors, bare_words, from_the_ground, in_purse, names_on_card,
-  names_settled, nth, removed, rides_in, so_many_words,
+  Ride, after_the_poem, at_the_doors, bare_words, before_the_poem, from_the_ground, in_purse,
+  names_on_card, names_settled, nth, removed, rides_in, so_many_words,
 }
 import ./plot { Landing }
 import ./written { Choices }
@@ -311,7 +311,9 @@ test "the car waits for a blank line, even with nothing left to stake" with scen
 
 test "a bet that's typed at the top isn't taken" with scenarios {
   with_program(() => {
-    expect play(3, "{five}\n\nAnn\n\n\n\n\nall on Ed\n") == play(3, "{five}\n\nAnn\n")
+    output = play(3, "{five}\n\nAnn\n\n\n\n\nall on Ed\n")
+    refusal = "{not_dropped("ED")}\n{title_prompt}"
+    expect output == play(3, "{five}\n\nAnn\n").replace(title_prompt, "{title_prompt}{refusal}")
   })
 }
 
@@ -498,6 +500,107 @@ test "a day of any bets goes as the model says, and they change nothing in the s
       if at == models.size - 1 { closing.push(farewell(model.left, models.size)) }
       expect after_the_poem(rides[at]) == closing
     }
+  })
+}
+
+// These tests are about the poem's title.
+
+const title_prompt =
+  "(Suggest a title in dropped words, or give a blank line to leave it to her.)\n"
+
+const no_words = "STEWARD: A title needs a word in it, I'm afraid."
+const too_long = "STEWARD: That's too long for her, as she can only hold 4 words at once."
+
+fn not_dropped(word: Str) -> Text {
+  "STEWARD: Nobody dropped \"{word}\", and she has only the words that fell."
+}
+
+fn used_up(word: Str) -> Text {
+  "STEWARD: She hasn't enough of \"{word}\" for both that title and her poem."
+}
+
+const to_the_top = "\n\n\n\n"
+
+// Rides to the top of ticket 3 with a bet on Ed, and then types these lines.
+fn suggest(lines: Str) -> Text { play(3, "{five}\n\nEd\n{to_the_top}{lines}") }
+
+test "a blank line, or the end of the input, leaves the title to her" with scenarios {
+  with_program(() => {
+    output = play(3, "{five}\n\nEd\n")
+    expect read_five(output).title() == "THE GOOSE AND THE KING"
+    expect output.count(title_prompt) == 1 and suggest(each("\n", " \t\n")) == output
+  })
+}
+
+test "my title takes the place of hers, and nothing else changes" with scenarios {
+  (typed, printed) = each(
+    ("the naughty canoe", "THE NAUGHTY CANOE"),
+    ("  Nobody   UNDERSTANDS, bo !  ", "NOBODY UNDERSTANDS BO"),
+    ("king goose", "KING GOOSE"),
+  )
+  with_program(() => {
+    output = suggest("{typed}\n")
+    ride = read_five(output)
+    expect ride.title() == printed
+      and output == suggest("").replace("THE GOOSE AND THE KING", printed)
+    expect ride.stanzas().starts_with("This is the cheese.")
+    expect ride.stanzas().ends_with("It is enough.")
+    expect after_the_poem(output) == [offer(14), farewell(14, 1)]
+  })
+}
+
+test "a title of five words is refused, and I may try again" with scenarios {
+  with_program(() => {
+    output = suggest("the sticky naughty mucky canoe\nsix hundred non-compliant cows\n")
+    expect before_the_poem(output) == [too_long] and output.count(title_prompt) == 2
+    expect read_five(output).title() == "SIX HUNDRED NON-COMPLIANT COWS"
+  })
+}
+
+test "marks alone are refused, and she can still have her own title" with scenarios {
+  with_program(() => {
+    output = suggest(each("?!\n\n", "?!"))
+    expect before_the_poem(output) == [no_words] and read_five(output) == read_five(suggest(""))
+  })
+}
+
+// "wallet" reaches the top, "council" falls twice, "breakfast" once, and the stanzas use one of
+// each.
+test "a title can't have a word that wasn't dropped, or that the stanzas need" with scenarios {
+  with_program(() => {
+    output = suggest("the zebra\nwallet\nBreakfast!\ncouncil COUNCIL\nagain\ncouncil\n")
+    expect before_the_poem(output) == [
+      not_dropped("ZEBRA"),
+      not_dropped("WALLET"),
+      used_up("BREAKFAST"),
+      used_up("COUNCIL"),
+      not_dropped("AGAIN"),
+    ]
+    expect read_five(output).title() == "COUNCIL"
+  })
+}
+
+test "a title is for one ride, and the next asks afresh" with scenarios {
+  with_program(() => {
+    [first, second] = rides_in(suggest("cheese\nagain\nEd\n")) else panic("not two rides")
+    expect read_five(first).title() == "CHEESE" and read_five(second).title() == "TO THE CACTUS"
+    expect second.count(title_prompt) == 1 and second == rides_in(suggest("\nagain\nEd\n"))[1]
+    expect after_the_poem(second) == [offer(18), farewell(18, 2)]
+  })
+}
+
+test "a title keeps its apostrophe, and loses its full stop" with scenarios {
+  with_program(() => {
+    ride = read_five(play(12, "{five}\n\nBo\n{to_the_top}The Almighty's tinned peaches.\n"))
+    expect ride.title() == "THE ALMIGHTY'S TINNED PEACHES"
+    expect ride.stanzas().starts_with("In the land of my Minister")
+  })
+}
+
+test "quit leaves after a title is refused, and no poem is read" with scenarios {
+  with_program(() => {
+    expect suggest("?!\nQuit\ncheese\n")
+      .ends_with("{no_words}\n{title_prompt}STEWARD: Mind the step. It is a long one.\n")
   })
 }
 

@@ -95,6 +95,12 @@ pub fn rides_in(output: Str) -> List<Text> {
   output.split_text("== COMPLAINTS OF DECREASING WEIGHT, ticket ").map(ride => Text(ride))[1..]
 }
 
+// What the steward says to each title that's suggested on a ride.
+pub fn before_the_poem(output: Str) -> List<Text> {
+  (_, some(rest)) = output.cut_text("(Somebody small") else panic("there's no child")
+  read_speeches(rest.cut_text("A child,").0)
+}
+
 // What the steward says after a ride's poem.
 pub fn after_the_poem(output: Str) -> List<Text> {
   read_speeches(output.cut_text("The doors open.\n").1 else panic("the doors stay shut"))
@@ -129,6 +135,10 @@ pub fn removed(before: [Text], after: [Text]) -> List<Text>? {
 
   if matched == after.size { fallen } else { none }
 }
+
+pub fn Ride.title(self) -> Str { @poem.cut_text("\n\n").0 }
+
+pub fn Ride.stanzas(self) -> Str { (@poem.cut_text("\n\n").1 else panic("only a title")).trim() }
 
 // The words that went missing on the way up to this stop from the one below.
 pub fn Ride.fallen(self, stop: Int) -> List<Text> {

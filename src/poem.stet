@@ -122,6 +122,15 @@ fn Poem.title_size(self) -> Size {
 // The words under the title.
 pub fn Poem.stanzas(self) -> [Word] { @words[@title_size()..] }
 
+pub fn Poem.with_title(self, title: [Text]) -> Poem {
+  require title.size > 0
+
+  var words = title.map(text => Word { text, marks: [""] })
+  break_line(edit words, :stanza)
+  words.extend(@stanzas())
+  Poem { words }
+}
+
 // The title comes first, in capitals, and there's a blank line between stanzas.
 pub fn Poem.text(self) -> Text {
   spec printed = result.word_list()

@@ -7,6 +7,7 @@ import ./purse { Bet, Ending, fare_home }
 import ./quarrel { Passenger }
 import ./race { Runner, place_of, words_left }
 import ./slip { Refusal }
+import ./title
 
 // Something worth saying: a section of grammar/steward.txt, who it's about, and their figures.
 data Remark { topic: Text, seats: List<Size>, words: Int = 0, place: Int = 0 }
@@ -172,6 +173,15 @@ pub fn refuse_bet(refusal: Refusal, runners: Size, left: Int) -> Text {
 pub fn repeat_bet(bet: Bet, name: Str, left: Int) -> Text {
   stake = if bet.stake == 1 { "One barley sugar" } else { sugars(bet.stake) }
   "{with_mark("{stake} on {name}", ".")} That's at {bet.odds} to 1, and leaves you {left}."
+}
+
+pub fn refuse_title(refusal: title.Refusal) -> Text {
+  match refusal {
+    :no_words => "A title needs a word in it, I'm afraid."
+    :too_long => "That's too long for her, as she can only hold {title.most_words} words at once."
+    :not_dropped(word) => "Nobody dropped \"{word}\", and she has only the words that fell."
+    :used_up(word) => "She hasn't enough of \"{word}\" for both that title and her poem."
+  }
 }
 
 pub fn offer_ride(left: Int) -> Text {

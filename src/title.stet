@@ -9,7 +9,7 @@ import ./quarrel { Passenger }
 // A word is `used_up` if it was dropped, but too seldom for both the title and the stanzas.
 pub type Refusal = no_words | too_long | not_dropped(Text) | used_up(Text)
 
-const most_words = 4
+pub const most_words = 4
 const closing_marks = ascii_set(",.:;?!")
 
 // How a word looks in a title. Marks alone come to nothing.
