@@ -597,6 +597,22 @@ test "a title keeps its apostrophe, and loses its full stop" with scenarios {
   })
 }
 
+test "a dropped name goes into a title in any case, with or without its marks" with scenarios {
+  (name, typed, printed) = each(
+    ("Bo Jr.", "jr", "JR"),
+    ("Bo Jr.", "Bo Jr.", "BO JR"),
+    ("Zoë", "zoe\u{308}", "ZOË"),
+    ("Strauß", "STRAUSS", "STRAUSS"),
+    ("Işık", "IŞIK", "IŞIK"),
+    ("quit", "quit!", "QUIT"),
+    ("\u{1b}Bo", "\u{1b}b\u{200b}o", "\u{fffd}BO"),
+  )
+  with_program(() => {
+    output = play(3, "Ann, {name}, Cy, Di, Ed\n\nEd\n{to_the_top}{typed}\n")
+    expect before_the_poem(output) == [] and read_five(output).title() == printed
+  })
+}
+
 test "quit leaves after a title is refused, and no poem is read" with scenarios {
   with_program(() => {
     expect suggest("?!\nQuit\ncheese\n")
@@ -888,10 +904,15 @@ const everybody: List<Text> = [
   "The Right Honourable Sir Peregrine Fitzroy of the Isles",
 ]
 
-// Rides with `size` passengers, starting anywhere in `everybody`, and bets on one by name.
-fn with_ride(ticket: Int, size: CarSize, pick: u8, check: fn(Ride)) {
+// These start anywhere in `everybody`.
+fn awkward_names(ticket: Int, size: CarSize) -> List<Text> {
   first = ticket.floor_mod(everybody.size)
-  names = List.filled_by(size, at => everybody[(first + at) % everybody.size])
+  List.filled_by(size, at => everybody[(first + at) % everybody.size])
+}
+
+// Rides with `size` passengers, and bets on one by name.
+fn with_ride(ticket: Int, size: CarSize, pick: u8, check: fn(Ride)) {
+  names = awkward_names(ticket, size)
   backed = Int(pick) % size
   with_program(() => {
     check(page.read_ride(play(ticket, "{names.join(",")}\n\n{names[backed]}\n"), names, backed))
@@ -913,17 +934,101 @@ test "on the page, each version is the last one with words removed" (ticket: Int
   })
 }
 
+fn expect_only_dropped_words(ride: Ride) {
+  var dropped = [1, 2, 3, 4].flat_map(stop => ride.fallen(stop))
+  expect ride.poem.count("\n\n") == 4 and bare_words(ride.poem).size >= 5
+  for word in bare_words(ride.poem) {
+    at = dropped.find(word) else panic("{word} wasn't dropped that often")
+    _ = dropped.remove(at)
+  }
+}
+
 test "on the page, each word of the poem can be crossed off what went missing" (
   ticket: Int,
   size: CarSize,
 ) with scenarios {
-  with_ride(ticket, size, 0, ride => {
-    var dropped = [1, 2, 3, 4].flat_map(stop => ride.fallen(stop))
-    expect ride.poem.count("\n\n") == 4 and bare_words(ride.poem).size >= 5
-    for word in bare_words(ride.poem) {
-      at = dropped.find(word) else panic("{word} wasn't dropped that often")
-      _ = dropped.remove(at)
+  with_ride(ticket, size, 0, ride => expect_only_dropped_words(ride))
+}
+
+// Where the player finds a word for a title. One from the top may never have fallen.
+type Source = fallen | stanzas | her_title | the_top | names | marks_alone
+type Copies = Int where 1 <= it <= 2
+type Closing = Int where 0 <= it < closings.size
+data Pick { source: Source, at: u16, copies: Copies, capitals: u8, closing: Closing }
+type Suggestion = List<Pick> where 1 <= it.size <= 4
+type Suggestions = List<Suggestion> where it.size <= 6
+
+const closings: List<Str> = ["", " ", ",", ".", ":", ";", "?", "!", "?!", " ..."]
+
+// The word in lower case and without marks, which is "" for marks alone.
+fn Pick.word(self, ride: Ride) -> Text {
+  words = match @source {
+    :fallen => [1, 2, 3, 4].flat_map(stop => ride.fallen(stop))
+    :stanzas => bare_words(ride.stanzas())
+    :her_title => bare_words(ride.title())
+    :the_top => bare_words(ride.pages[4].complaints.join(" "))
+    :names => bare_words(ride.names.join(" "))
+    :marks_alone => return ""
+  }
+
+  words[Int(@at) % words.size]
+}
+
+fn Pick.typed(self, ride: Ride) -> Text {
+  word = if @source == :marks_alone { ";" } else { recased(@word(ride), @capitals) }
+  "{word}{closings[@closing]} ".repeat(@copies)
+}
+
+// What the steward should say to these words, or none if he should take them.
+fn model_refusal(words: [Text], ride: Ride) -> Text? {
+  if words.is_empty() { return no_words }
+  if words.size >= 5 { return too_long }
+
+  dropped = [1, 2, 3, 4].flat_map(stop => ride.fallen(stop))
+  whole_poem = words + bare_words(ride.stanzas())
+  for word in words {
+    if not dropped.has(word) { return not_dropped(unicode.upper(word)) }
+    if whole_poem.count(each => each == word) > dropped.count(each => each == word) {
+      return used_up(unicode.upper(word))
     }
+  }
+
+  none
+}
+
+test "on the page, a title is taken just when the dropped words run to it, and changes nothing else" (
+  ticket: Int,
+  size: CarSize,
+  suggestions: Suggestions,
+) with scenarios {
+  names = awkward_names(ticket, size)
+  (climb, next_ride) = ("{names.join(",")}\n\n1\n{to_the_top}", "again\n2 on 2\n")
+  with_program(() => {
+    plain = rides_in(play(ticket, "{climb}\n{next_ride}"))
+    hers = page.read_ride(plain[0], names, 0)
+
+    var lines = "", refusals = List<Text>(), taken: Text? = none
+    for picks in suggestions {
+      lines.add("{picks.map(pick => pick.typed(hers)).join("")}\n")
+      words =
+        picks.flat_map(pick => List.filled(pick.copies, pick.word(hers))).filter(word => word != "")
+      if model_refusal(words, hers) is some(refusal) {
+        refusals.push(refusal)
+      } else {
+        taken = unicode.upper(words.join(" "))
+        break
+      }
+    }
+
+    if taken is none { lines.add("\n") }
+    rides = rides_in(play(ticket, "{climb}{lines}{next_ride}"))
+    mine = page.read_ride(rides[0], names, 0)
+    expect before_the_poem(rides[0]) == refusals
+    expect rides[0].count(title_prompt) == refusals.size + 1
+    expect mine.title() == (taken else hers.title()) and mine.stanzas() == hers.stanzas()
+    expect rides[0].cut_text(title_prompt).0 == plain[0].cut_text(title_prompt).0
+    expect after_the_poem(rides[0]) == after_the_poem(plain[0]) and rides[1..] == plain[1..]
+    expect_only_dropped_words(mine)
   })
 }
 
