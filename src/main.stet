@@ -131,6 +131,9 @@ fn ask_for_title(edit input: io.Reader) -> Text {
 
 // Returns the poem that she'll read.
 fn take_title(take hers: Poem, passengers: [Passenger], edit input: io.Reader) -> Poem {
+  claim if succeeds { result.stanzas() == hers.stanzas() }
+  claim if succeeds { result == hers or title.was_dropped(result, passengers) }
+
   var line = ask_for_title(edit input)
   if line.is_empty() { return hers }
 

@@ -119,11 +119,14 @@ fn Poem.title_size(self) -> Size {
   last + 1
 }
 
+pub spec fn Poem.title(self) -> [Text] { @words[..@title_size()].map(word => Text(word.text)) }
+
 // The words under the title.
 pub fn Poem.stanzas(self) -> [Word] { @words[@title_size()..] }
 
 pub fn Poem.with_title(self, title: [Text]) -> Poem {
   require title.size > 0
+  claim result.title() == title and result.stanzas() == @stanzas()
 
   var words = title.map(text => Word { text, marks: [""] })
   break_line(edit words, :stanza)

@@ -25,6 +25,10 @@ fn words_in(line: Str) -> List<Text> {
 // Counts what the stanzas leave of each dropped word, in capitals. Her own title takes nothing,
 // since it would make way.
 pub fn spare_words(hers: Poem, passengers: [Passenger]) -> Tally {
+  claim every text: Text {
+    supply(result, text) == times_adrift(passengers, text) - times_in_stanzas(hers, text)
+  }
+
   var spare = Tally()
   for word in cabin.adrift(passengers) { spare.increment(in_capitals(word)) }
   for word in hers.stanzas() { spare.get_or_insert(in_capitals(word.text), 0) -= 1 }
@@ -33,6 +37,12 @@ pub fn spare_words(hers: Poem, passengers: [Passenger]) -> Tally {
 
 // Returns the title's words, in capitals.
 pub fn read(line: Str, spare: Tally) -> List<Text> {
+  spec typed = words_in(line)
+  claim succeeds
+    == (1 <= typed.size <= 4
+      and every word in typed { typed.count_of(word) <= supply(spare, word) })
+  claim if succeeds { result == typed }
+
   words = words_in(line)
   if words.is_empty() { fail Refusal.no_words }
   if words.size > most_words { fail Refusal.too_long }
@@ -43,4 +53,20 @@ pub fn read(line: Str, spare: Tally) -> List<Text> {
   }
 
   words
+}
+
+// Whether the title and the stanzas together use each of the title's words no more often than it
+// was dropped.
+pub spec fn was_dropped(titled: Poem, passengers: [Passenger]) -> Bool {
+  every text in titled.title() {
+    titled.title().count_of(text) + times_in_stanzas(titled, text) <= times_adrift(passengers, text)
+  }
+}
+
+spec fn times_adrift(passengers: [Passenger], text: Text) -> Int {
+  cabin.adrift(passengers).count(word => in_capitals(word) == text)
+}
+
+spec fn times_in_stanzas(verse: Poem, text: Text) -> Int {
+  verse.stanzas().count(word => in_capitals(word.text) == text)
 }
