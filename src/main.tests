@@ -996,7 +996,7 @@ fn model_refusal(words: [Text], ride: Ride) -> Text? {
   none
 }
 
-test "on the page, a title is taken just when the dropped words run to it, and changes nothing else" (
+test "on the page, a title is taken just when its words are spare, and changes nothing else" (
   ticket: Int,
   size: CarSize,
   suggestions: Suggestions,

@@ -45,3 +45,20 @@ rode_once
 # Two wins make the fare home.
 printf 'Ann, Bo, Cy, Di, Ed\n\nEd\n\n\n\n\n\nagain\n4 on Ed\n' | "$PROGRAM" --ticket 3 > out
 grep -q '^STEWARD: 30 barley sugars after 2 rides, and you have made the fare home!' out
+
+# In a crowd, any number of titles are refused, of any length, and then one is taken.
+{
+  seq -f 'Rider%g' 2000
+  printf '\n1\n\n\n\n\n'
+  seq 100000 | tr '\n' ' '
+  printf '\n\377\033[2J'
+  head -c 100000 /dev/zero | tr '\0' x
+  echo
+  seq -f 'the zebra%g' 2000
+  echo 'the goose, the tuba!'
+} | "$PROGRAM" --ticket 1 > out
+test "$(grep -c "^STEWARD: That's too long" out)" = 1
+test "$(grep -c '^STEWARD: Nobody dropped' out)" = 2001
+grep -qx '        THE GOOSE THE TUBA' out
+if grep -q "$(printf '\033')" out; then echo 'an escape got through'; exit 1; fi
+rode_once
