@@ -1,10 +1,7 @@
 # Notes
 
 ## Open questions
-- May a suggested title use words that the child hasn't got? The ticket doesn't say so, and the
-  brief and rule 3 say that she uses only dropped words. So for now the steward refuses a word that
-  nobody dropped, or that the title and the stanzas together would use more often than it was
-  dropped.
+None.
 
 ## Rules that must always hold
 1. Each version of a complaint is the one before with some words taken out. Nothing is added,
@@ -14,7 +11,8 @@
    that README.md lists, and with or without "the". The limit is that only a whole name is refused
    as a pronoun: "me & Bo", "me." and a name of joiners alone stay as typed, however they read.
 3. The child uses only words that were really dropped, and none more often than it was dropped.
-   That goes for the whole poem, with her title or with mine.
+   That goes for the whole poem, with her title or with mine, even if I've just seen a word
+   drifting.
 4. The steward's counts are the words on the page, and a bet wins exactly when nobody ends up
    with fewer words than its runner. So a tie for the fewest is a dead heat, in which a bet on any
    of them wins.
