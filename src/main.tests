@@ -136,6 +136,48 @@ test "the steward doesn't say your before a name that begins with the" with scen
   })
 }
 
+// Rides with a bet on the first of these passengers.
+fn ride_of(ticket: Int, names: [Text]) -> Ride {
+  page.read_ride(play(ticket, "{names.join(", ")}\n\n1\n"), names, 0)
+}
+
+test "the Vicar is Vicar to his face, but not in a heading or on the card" with scenarios {
+  with_program(() => {
+    [ground, first, ..] = ride_of(0, ["Ann", "the Vicar", "Bo"]).pages else panic("no stops")
+    expect ground.complaints[2].starts_with("Manky is a fine word from you, Vicar, and")
+    expect first.complaints[2].starts_with("Manky is a fine word, Vicar.")
+    expect ground.counts()[2] == 80 and first.counts()[2] == 44
+    expect first.headings[2] == "Bo, to the Vicar" and ground.rows[1][1] == "the Vicar"
+  })
+}
+
+test "a name that opens a complaint loses The, but not Theo" with scenarios {
+  (name, called, counts) = each(
+    ("The Smiths", "Smiths", [76, 58]),
+    ("the twins", "Twins", [76, 58]),
+    ("Theo the Great", "Theo the Great", [78, 60]),
+  )
+  with_program(() => {
+    ride = ride_of(1, ["Ann", name, "Bo"])
+    for stop, count in counts {
+      expect ride.pages[stop].complaints[0].starts_with("{called}, I have waited long enough")
+      expect ride.pages[stop].counts()[0] == count
+    }
+  })
+}
+
+test "the falls when a sentence turns to speak to the Vicar" with scenarios {
+  with_program(() => {
+    ride = ride_of(71, ["the Vicar", "Ann", "Bo"])
+    expect ride.pages[3].complaints[2].ends_with("I am single, and I blame the Vicar.")
+    expect ride.pages[4].complaints[2] == "I am single, Vicar."
+    expect ride.row(4, 1)[..3] == ["2nd", "Ann", "4"] and ride.row(4, 2)[..3] == ["2nd", "Bo", "4"]
+
+    fallen = [1, 2, 3, 4].sum(stop => ride.fallen(stop).size)
+    expect ride.pages[4].cabin.starts_with("{fallen} words are adrift.")
+  })
+}
+
 test "a plural name isn't given a singular verb" with scenarios {
   with_program(() => {
     output = play(3, "the Smiths, Mum & Dad, the twins, Ann\nthe twins\n").words().list().join(" ")
