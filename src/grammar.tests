@@ -1,5 +1,7 @@
-import ./complaint { starts_with_vowel, top }
+import ./complaint { punctuate, starts_with_vowel, top }
+import ./ladder { Slots }
 import ./plot { Landing }
+import ./written { Choices }
 
 test "every landing is used" {
   landing = each(Landing.all)
@@ -279,6 +281,29 @@ test "any name, singular or plural, can be followed by the word after it" {
   }
 
   expect unfit == []
+}
+
+test "on every rung, at every pace, a name loses the just where it's spoken to" {
+  name = each("the Vicar", "THE Old Firm", "The The", "the the Vicar", "the", "Theo the Great")
+  var wrong = List<Text>()
+  for sentence in spoken_by_passengers() {
+    var slots = Slots(), choices = Choices()
+    for token in sentence.tokens {
+      slot = token.slot() else continue
+      slots[slot] = if is_name(token.text) { name } else { "the King" }
+      choices[slot] = [slots[slot]]
+    }
+
+    for paced in List.filled_by(sentence.rungs, rung => sentence.lingering(rung)) + [sentence] {
+      for stop, rung in rungs_of([paced]).first_items(top + 1) {
+        said = punctuate(paced.words(slots), stop)
+        reading = written.read_sentence(said, rung.join(" "), choices)
+        if reading?.rest != "" { wrong.push_unique(said) }
+      }
+    }
+  }
+
+  expect wrong == []
 }
 
 test "the child only knows words that somebody can drop" {

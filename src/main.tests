@@ -1110,6 +1110,40 @@ test "on the page, each complaint answers the last, and lands where the steward 
   })
 }
 
+const beginnings: List<Str> = ["the ", "the the ", "the Very Old ", "Theo the ", "the-", ""]
+
+type Beginning = Int where 0 <= it < beginnings.size
+type Beginnings = List<(Beginning, u8)> where 2 <= it.size <= 7
+
+test "on the page, nobody is called the anything to his face, and only printed words count" (
+  ticket: Int,
+  drawn: Beginnings,
+) with scenarios {
+  names = List.filled_by(drawn.size, seat => {
+    (beginning, capitals) = drawn[seat]
+    "{recased(beginnings[beginning], capitals)}Rider{seat}"
+  })
+
+  with_program(() => {
+    ride = ride_of(ticket, names)
+    for speech in ride.pages.flat_map(each => each.complaints) + [Text(ride.stanzas())] {
+      for clause in speech.split_in(ascii_set(",.;:?!")).map(bare_words) {
+        if names.any(name => bare_words(name) == clause) { expect clause[0] != "the" }
+      }
+    }
+
+    // Wherever else a name stands, it has to be whole.
+    expect exchanges.read_turns(ride).size == names.size
+    expect_only_dropped_words(ride)
+    for stop in 1..=4 {
+      counts = ride.pages[stop].counts()
+      missing = ride.pages[0].counts().sum() - counts.sum()
+      expect ride.pages[stop].cabin.starts_with("{missing} words are adrift. ")
+      for seat, count in counts { expect ride.row(stop, seat)[2] == "{count}" }
+    }
+  })
+}
+
 test "on the page, the words adrift are the ones that went missing" (ticket: Int, size: CarSize)
     with scenarios {
   with_ride(ticket, size, 0, ride => {

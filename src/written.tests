@@ -49,7 +49,8 @@ pub fn read_sentence(text: Str, sentence: Str, choices: Choices) -> Reading? {
   from_slot = slot_onward else return Reading { rest: rest.trim_start(), choices }
   (slot, some(remainder)) = from_slot.cut('}') else panic("a slot isn't closed")
   for phrase in try choices.get(slot) {
-    after_phrase = after(rest, phrase) else continue
+    said = if is_spoken_to(literal, slot, remainder) { to_his_face(phrase) } else { Text(phrase) }
+    after_phrase = after(rest, said) else continue
     var narrowed = copy choices
     narrowed[slot] = [phrase]
     onward = still_to_print(phrase, remainder)
@@ -57,6 +58,17 @@ pub fn read_sentence(text: Str, sentence: Str, choices: Choices) -> Reading? {
   }
 
   none
+}
+
+// In a complaint, a name that marks set apart from the rest of its sentence is being spoken to.
+fn is_spoken_to(leading: Str, slot: Str, trailing: Str) -> Bool {
+  slot is "you" | "last" | "other"
+    and leading.trim_end().last_bytes(1) is "" | "," | "." | ";" | ":" | "?" | "!"
+    and trailing.first_bytes(1) is "," | "." | ";" | ":" | "?" | "!"
+}
+
+fn to_his_face(name: Str) -> Text {
+  if name.lower_ascii().starts_with("the ") { to_his_face(name[4..]) } else { name }
 }
 
 // A phrase that closes the sentence by itself stands in for a full stop, or for its own mark.
@@ -92,6 +104,14 @@ test "a sentence is only recognized with one of its choices, the same each time"
     == Reading { rest: "Go on.", choices: Map.of_pairs([("who", ["Bo Jr."])]) }
   expect read_sentence(each("It's Bo, Cy!", "It's Di, Di!", "It's Bo, Bo."), sentence, choices)
     is none
+}
+
+test "a name is recognized without the just where it's spoken to" {
+  choices: Choices = Map.of_pairs([("you", ["the Vicar"])])
+  sentence = "\{you}, I blame \{you}."
+  expect read_sentence("Vicar, I blame the Vicar.", sentence, choices)?.rest == ""
+  wrong = each("The Vicar, I blame the Vicar.", "Vicar, I blame Vicar.")
+  expect read_sentence(wrong, sentence, choices) is none
 }
 
 test "a path ends wherever nothing is under it" {
