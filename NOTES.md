@@ -8,8 +8,9 @@ None.
    altered or moved, something goes at every stop, and something is left at the top. Punctuation
    and opening capitals aren't words, and are set afresh at each stop.
 2. Every version is grammatical, whether I give a name, a plural, a couple or one of the pronouns
-   that README.md lists, and with or without "the". The limit is that only a whole name is refused
-   as a pronoun: "me & Bo", "me." and a name of joiners alone stay as typed, however they read.
+   that README.md lists, and with or without "the". Nobody is called "the" anything to his face.
+   The limit is that only a whole name is refused as a pronoun: "me & Bo", "me." and a name of
+   joiners alone stay as typed, however they read.
 3. The child uses only words that were really dropped, and none more often than it was dropped.
    That goes for the whole poem, with her title or with mine, even if I've just seen a word
    drifting.
@@ -22,7 +23,9 @@ None.
 7. The same passengers in the same order, with the same ticket and the same runner backed first, get
    the same complaints, drifting words, commentary and stanzas as they did before there was a purse,
    and the same title unless mine is taken. That holds whatever I stake, suggest or bet later,
-   however the list was separated, and whatever was refused or dropped from it.
+   however the list was separated, and whatever was refused or dropped from it. The exception is a ride
+   on which a name with "the" is spoken to. Its complaints lose just that "the", and its race,
+   drifting words, commentary and poem may change to follow.
 8. My purse is always 10, less every stake, plus every return, and never goes below nothing.
 9. Each bet is settled once, at the odds shown when I placed it.
 10. Nothing that I suggest as a title changes my purse or a later ride.
@@ -45,6 +48,8 @@ README.md gives the stakes, the odds, the returns, the endings and how a title i
   boards, and the doors stay open.
 - A word is whatever stands between spaces, so a name of three words weighs three. So does
   "Mum & Dad", since "&" is read out as a word.
+- A name that begins with "the" twice loses both when it's spoken to, but never its last word. So
+  "the the Vicar" is called "Vicar", and "The The" is called "The".
 - A name that ends in `.`, `?` or `!` takes no full stop after it, and no second mark like its own.
 - A line that's wholly a passenger's name is a bet of one on that name, and a runner is matched to a
   name before a number. Any other bet is divided at its first "on". A stake is "all" or digits,

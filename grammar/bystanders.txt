@@ -17,7 +17,7 @@ I am not one to take sides, but not a single inch is left beside that {bad} {thi
   I am not one to take a single inch beside that {thing}, and I blame {other}.
     I am not single, and I blame {other}.
       I am single, and I blame {other}.
-        I am single, {other}. => opportunism after refusal vengeance reproach
+        I am single, {@other}. => opportunism after refusal vengeance reproach
 
 I distinctly saw you and your {bad} {thing} start all this, and nothing that {other} did is half as bad.
   I distinctly saw you start all this, and nothing that {other} did is bad.

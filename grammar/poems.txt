@@ -1,7 +1,7 @@
 # The child's poem has a title and four stanzas, and / ends a line. A stanza is only used if every
 # word of it was dropped, so each part has plenty of choices.
 # {subject} is somebody's possession, and is the same throughout. {anything} is any long word,
-# whether or not the child knows it.
+# whether or not the child knows it. {name} is always a name of one word, so it needs no @.
 
 poems
   title

@@ -17,8 +17,8 @@ retorts
         I am a person.
     I am addressing this to {higher}, since nobody else here is worth the breath.
       I am addressing {higher}, since nobody else is.
-    {you}, I have waited long enough, and I am going to say something to {higher}.
-      {you}, I have waited long enough to say something.
+    {@you}, I have waited long enough, and I am going to say something to {higher}.
+      {@you}, I have waited long enough to say something.
     I shall not make a scene; I shall simply make a statement to {higher}.
       I shall make a scene.
 
@@ -35,7 +35,7 @@ retorts
         I see you.
     you may have a point to make to {lower}, but {higher} shall hear that you said {insult}.
       you may have a point.
-    take back the word {insult}, {last}, or I shall go past {lower} to {higher} and have you sent home.
+    take back the word {insult}, {@last}, or I shall go past {lower} to {higher} and have you sent home.
       take back the word {insult}, or I shall go home.
         I shall go home.
     nobody calls my {mine} {insult}; tell {lower} what you like, for {higher} and I go back years.
@@ -44,8 +44,8 @@ retorts
 
   # To the passenger who has just replied to {other}.
   butting in
-    {insult} is a fine word from you, {last}, and I shall not stop at {lower} when there is {higher}.
-      {insult} is a fine word, {last}.
+    {insult} is a fine word from you, {@last}, and I shall not stop at {lower} when there is {higher}.
+      {insult} is a fine word, {@last}.
     I could not help hearing you say {insult} to {lower}, and I am taking you both to {higher}.
       I could help, and I am taking you both.
         I could help.

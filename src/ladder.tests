@@ -43,6 +43,10 @@ test "a dropped word can't come back" {
   }
 }
 
+test "nobody can be spoken of once he's been spoken to, since his the would come back" {
+  expect Ladder.parse(["I blame you, \{@other}.", "I blame \{other}."]) fails Mistake { .. }
+}
+
 test "punctuation only comes at the end of a word" {
   expect Ladder.parse([each("well , no.", "well,no.", "\{you}'s goose.")]) fails Mistake { .. }
 }

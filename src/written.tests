@@ -47,7 +47,9 @@ pub fn read_sentence(text: Str, sentence: Str, choices: Choices) -> Reading? {
   (literal, slot_onward) = sentence.cut('{')
   rest = try after(text, literal)
   from_slot = slot_onward else return Reading { rest: rest.trim_start(), choices }
-  (slot, some(remainder)) = from_slot.cut('}') else panic("a slot isn't closed")
+
+  // The @ is ignored, so that a missing or stray one is caught.
+  (slot, some(remainder)) = from_slot.trim_prefix("@").cut('}') else panic("a slot isn't closed")
   for phrase in try choices.get(slot) {
     said = if is_spoken_to(literal, slot, remainder) { to_his_face(phrase) } else { Text(phrase) }
     after_phrase = after(rest, said) else continue

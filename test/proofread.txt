@@ -2,7 +2,7 @@
 # src/proofread.tests shows it, and gives the line to put here once every rung has been read.
 85392a51 it should have been me.
 2f539f39 I object.
-093fad84 I am single, other.
+399e853f I am single, @other.
 f8aea744 I saw nothing.
 eaa4d3d9 I will hold your coat.
 eb9e67dd I am crying.
@@ -318,16 +318,16 @@ c1c0f2b1 authority = the Almighty |
 5cf42f3d I have never before been
 a1251be0 I am a person.
 4a6f1104 I am addressing higher, since
-93ff9ea3 you, I have waited long
+7324f9c2 @you, I have waited long
 0f705187 I shall make a scene.
 a7ba82e8 insult, is it? I am
 3d884ab9 you call, and I shall
 90980fc0 insult! that is good.
 6e580cbb I see you.
 eba5d9cc you may have a point.
-294d278a I shall go home.
+70f9829d I shall go home.
 3a37fa03 nobody calls.
-73ddc3af insult is a fine word,
+8cd2c57a insult is a fine word,
 314e1661 I could help.
 b767ea74 if anybody is here, it
 f779b624 I hate you and other.
