@@ -332,6 +332,21 @@ test "a name that looks like a bet is a name" with scenarios {
   })
 }
 
+test "a number is taken as the steward prints it, for a runner but not for a stake" with scenarios {
+  with_program(() => {
+    ride = read_five(play(3, "{five}\n\n3 on No. 2\nno 2\nNO.2\n2.\nNo. 6\n2. on Bo\n"))
+    expect ride.pages[0].answers == [
+      placed(3, "Bo", 4, 7),
+      placed(1, "Bo", 4, 6),
+      placed(1, "Bo", 4, 5),
+      placed(1, "Bo", 4, 4),
+      not_a_runner(5),
+      not_a_stake(4),
+    ]
+    expect names_settled(play(3, "No. 2, Ann, Bo\n\nNo. 2\n")) == ["No. 2"]
+  })
+}
+
 test "a passenger called quit can be backed, but quit alone still leaves" with scenarios {
   with_program(() => {
     output = play(3, "Ann, quit\n\n{each("1 on quit", "2")}\n\n\n\n\nQUIT\n")
