@@ -1219,6 +1219,19 @@ test "on the page, the bet is settled at the odds on the card" (
   })
 }
 
+test "on the page, whatever a table calls a runner can be typed to back him" (
+  ticket: Int,
+  size: CarSize,
+  pick: u8,
+) with scenarios {
+  with_ride(ticket, size, pick, ride => {
+    (card, standing) = (ride.pages[0].rows[ride.backed], ride.row(1, ride.backed))
+    bets = [card[0], card[1], standing[1], standing[3]].map(label => "{label}\n1 on {label}\n")
+    output = play(ticket, "{ride.names.join(",")}\n\n{bets.join("")}")
+    expect names_settled(output) == List.filled(8, ride.names[ride.backed])
+  })
+}
+
 // What the steward may say of a passenger.
 fn facts_about(ride: Ride, seat: Size) -> Choices {
   introduction = ride.introduction(seat)
