@@ -61,9 +61,17 @@ pub fn Roster.board(edit self, line: Str) -> List<Refusal> {
 
 // Finds a passenger by name, or else by the number on the card, which counts from 1.
 pub fn Roster.find(self, typed: Str) -> Size? {
-  if @seats.get(unicode.name_key(tidy(typed))) is some(seat) { return seat }
-  number = try typed.to_int()
+  runner = tidy(typed)
+  if @seats.get(unicode.name_key(runner)) is some(seat) { return seat }
+  number = try card_number(runner)
   if 1 <= number <= @names.size { number - 1 } else { none }
+}
+
+// The standings print a number as "No. 2", and the card as "2.".
+fn card_number(typed: Str) -> Int? {
+  lower = typed.lower_ascii()
+  digits = lower.strip_prefix("no.") else lower.trim_prefix("no")
+  digits.trim_start().trim_suffix(".").to_int()
 }
 
 // It takes two to quarrel. Returns the strangers who had to be added.
