@@ -654,6 +654,15 @@ test "a title keeps its apostrophe, and loses its full stop" with scenarios {
   })
 }
 
+test "a title's curly apostrophe is counted and printed as a straight one" with scenarios {
+  with_program(() => {
+    titles = "Almighty's Almighty’s\nThe Almighty’s tinned peaches.\n"
+    output = play(12, "{five}\n\nBo\n{to_the_top}{titles}")
+    expect before_the_poem(output) == [used_up("ALMIGHTY'S")]
+    expect read_five(output).title() == "THE ALMIGHTY'S TINNED PEACHES"
+  })
+}
+
 test "a dropped name goes into a title in any case, with or without its marks" with scenarios {
   (name, typed, printed) = each(
     ("Bo Jr.", "jr", "JR"),
@@ -763,6 +772,17 @@ test "an unseen mark doesn't disguise a pronoun, or a blank line" with scenarios
     output = play(3, "Ann, m\u{200b}e, Bo\n\u{200b}\nBo\n")
     expect at_the_doors(output) == [not_a_name("me"), aboard(2)]
     expect output.contains("One barley sugar on Bo.")
+  })
+}
+
+test "O’Brien and O'Brien are one passenger, who is printed as he boarded" with scenarios {
+  with_program(() => {
+    output = play(1, "O’Brien, O'Brien, Ann, Bo\n\nO'Brien\n{to_the_top}O'Brien\n")
+    expect at_the_doors(output) == ["STEWARD: We already have O'Brien aboard.", aboard(3)]
+    expect names_on_card(output) == ["O’Brien", "Ann", "Bo"]
+
+    ride = page.read_ride(output, names_on_card(output), 0)
+    expect ride.pages[0].answers == [placed(1, "O’Brien", 2, 9)] and ride.title() == "O'BRIEN"
   })
 }
 
