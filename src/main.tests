@@ -1109,6 +1109,65 @@ test "on the page, a title is taken just when its words are spare, and changes n
   })
 }
 
+// Each bit of `curls` curls one of the first eight apostrophes.
+fn curled(text: Str, curls: u8) -> Text {
+  var typed = "", left = curls
+  for char in text.chars {
+    typed.push_char(if char == '\'' and left % 2 == 1 { '’' } else { char })
+    if char == '\'' { left /= 2 }
+  }
+
+  typed
+}
+
+// These share words with one another, and with the grammar.
+fn names_with_apostrophes(curls: u8) -> List<Text> {
+  listed = curled("O'Brien, Pat O'Brien, m'lud, Almighty's aunt, Rock'n'Roll", curls)
+  listed.split_text(", ").map(name => Text(name))
+}
+
+test "on the page, a name is the same with either apostrophe, and is printed as it boarded" (
+  ticket: Int,
+  boarded: u8,
+  retyped: u8,
+) with scenarios {
+  (names, again) = (names_with_apostrophes(boarded), names_with_apostrophes(retyped))
+  with_program(() => {
+    output = play(ticket, "{(names + again).join(", ")}\n\n{again.join("\n")}\n")
+    expect at_the_doors(output)
+      == again.map(name => "STEWARD: We already have {name} aboard.") + [aboard(names.size)]
+    expect names_on_card(output) == names and names_settled(output) == names
+    expect exchanges.read_turns(page.read_ride(output, names, 0)).size == names.size
+  })
+}
+
+test "on the page, a title can use a word as often as it's spare, with either apostrophe" (
+  ticket: Int,
+  boarded: u8,
+  typed: u8,
+  pick: u8,
+) with scenarios {
+  names = names_with_apostrophes(boarded)
+  with_program(() => {
+    hers = ride_of(ticket, names)
+    dropped = [1, 2, 3, 4].flat_map(stop => hers.fallen(stop)).map(each => each.replace("’", "'"))
+    choices = dropped.filter(each => each.has('\''))
+    if choices.is_empty() { return }  // On a few rides, nobody is named.
+    word = choices[Int(pick) % choices.size]
+    used = bare_words(hers.stanzas().replace("’", "'"))
+    spare = min(dropped.count(each => each == word) - used.count(each => each == word), 4)
+
+    // Ask for it four times over, and then once fewer each time, until it's taken.
+    var titles = ""
+    for copies in reverse spare..=4 { titles.add(curled("{"{word} ".repeat(copies)}\n", typed)) }
+    output = play(ticket, "{names.join(",")}\n\n1\n{to_the_top}{titles}")
+    capitals = word.upper_ascii()
+    expect before_the_poem(output) == List.filled(4 - spare, used_up(capitals))
+    expect page.read_ride(output, names, 0).title()
+      == if spare == 0 { Text(hers.title()) } else { List.filled(spare, capitals).join(" ") }
+  })
+}
+
 type ClosingMark = Int where 0 <= it < 3
 
 test "on the page, no sentence is closed twice, however a name ends" (
