@@ -13,7 +13,7 @@ None.
    joiners alone stay as typed, however they read.
 3. The child uses only words that were really dropped, and none more often than it was dropped.
    That goes for the whole poem, with her title or with mine, even if I've just seen a word
-   drifting.
+   drifting, and however I type its apostrophe.
 4. The steward's counts are the words on the page, and a bet wins exactly when nobody ends up
    with fewer words than its runner. So a tie for the fewest is a dead heat, in which a bet on any
    of them wins.
@@ -71,8 +71,8 @@ README.md gives the stakes, the odds, the returns, the endings and how a title i
   and then the day.
 - The poem has a title and four stanzas, and the title is made of dropped words too. If the child
   runs short of words, a stanza may be a single one.
-- A word of my title stands for any dropped word that differs only in case, in how an accent was
-  typed, or in the marks at its end, so "jr" is the "Jr." of "Bo Jr.". A curly apostrophe isn't a
-  straight one. The words of her own title are free for mine.
+- A word of my title stands for any dropped word that differs only in case, in how an accent or an
+  apostrophe was typed, or in the marks at its end, so "jr" is the "Jr." of "Bo Jr.". The words of
+  her own title are free for mine.
 - The steward gives one reason for refusing a title: its length, or else the first word that she
   can't supply.

@@ -2,6 +2,7 @@
 import printf
 import random
 import unicode
+import ./matching
 
 const strangers: List<Text> = [
   "Agatha", "Barnaby", "Cordelia", "Desmond", "Eudora", "Fitzroy", "Griselda", "Horace",
@@ -19,7 +20,7 @@ const pronouns: List<Text> = [
 ]
 
 pub type Roster { pub readonly names: List<Text>, seats: Map<Text, Size> }
-  claim every name in @names { not pronouns.has(unicode.name_key(name)) }
+  claim every name in @names { not pronouns.has(matching.key(name)) }
 
 // Why a name didn't board. Each holds the name as it was spelled.
 pub type Refusal = pronoun(Text) | already_aboard(Text)
@@ -45,7 +46,7 @@ fn names_in(line: Str) -> List<Text> {
 pub fn Roster.board(edit self, line: Str) -> List<Refusal> {
   var refused = List<Refusal>()
   for name in names_in(line) {
-    key = unicode.name_key(name)
+    key = matching.key(name)
     if pronouns.has(key) {
       refused.push(:pronoun(name))
     } else if @seats.has(key) {
@@ -62,7 +63,7 @@ pub fn Roster.board(edit self, line: Str) -> List<Refusal> {
 // Finds a passenger by name, or else by the number on the card, which counts from 1.
 pub fn Roster.find(self, typed: Str) -> Size? {
   runner = tidy(typed)
-  if @seats.get(unicode.name_key(runner)) is some(seat) { return seat }
+  if @seats.get(matching.key(runner)) is some(seat) { return seat }
   number = try card_number(runner)
   if 1 <= number <= @names.size { number - 1 } else { none }
 }

@@ -3,6 +3,7 @@
 import printf
 import unicode
 import ./cabin
+import ./matching
 import ./poem { Poem, Tally, supply }
 import ./quarrel { Passenger }
 
@@ -14,7 +15,7 @@ const closing_marks = ascii_set(",.:;?!")
 
 // How a word looks in a title. Marks alone come to nothing.
 fn in_capitals(word: Str) -> Text {
-  unicode.upper(unicode.name_key(word.trim_end_chars(closing_marks)))
+  unicode.upper(matching.key(word.trim_end_chars(closing_marks)))
 }
 
 fn words_in(line: Str) -> List<Text> {
