@@ -956,6 +956,41 @@ test "unseen marks change nothing, wherever they are in whatever is typed" (
   })
 }
 
+// These come from Unicode's own list, and not from the program's.
+const spaces: List<Char> = chars_with("White_Space").filter(char => char != '\n')
+
+test "quit leaves at each kind of prompt, with any space beside it" with scenarios {
+  names = each(five, "Ann, quit")
+  answers = each(
+    "",
+    "{names}\n\n",
+    "{names}\n\n1\n",
+    "{names}\n\n1\n{to_the_top}",
+    "{names}\n\n1\n{to_the_end}",
+  )
+  with_program(() => {
+    plain = play(3, "{answers}quit\n")
+    expect plain.ends_with("It is a long one.\n")
+    for space in spaces {
+      expect play(3, "{answers}quit{space}\n") == plain
+      expect play(3, "{answers}{space}quit\n") == plain
+    }
+  })
+}
+
+test "whatever parts a name's words is a space at either end of every line" with scenarios {
+  space = each(spaces)
+
+  // The first ride has a blank line at every prompt, and the second has bets and a title.
+  day = "Ann Lee, Bo\n\n\n{to_the_end}again\n2\n2 on 1\n{to_the_top}your\n\nagain"
+  spaced = day.split('\n').map(line => " {line} ".replace(" ", "{space}"))
+  with_program(() => {
+    plain = play(3, day)
+    expect rides_in(plain).size == 2 and rides_in(plain)[1].starts_with("4 =")
+    expect play(3, spaced.join("\n")) == plain
+  })
+}
+
 // The rest of this file checks the rules as a player would, from the printed page alone.
 
 type CarSize = Int where 2 <= it <= everybody.size
