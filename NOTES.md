@@ -40,10 +40,11 @@ README.md gives the stakes, the odds, the returns, the endings and how a title i
   than two names, the steward fills the car to five with strangers.
 - Names that differ only in case or extra spaces are the same passenger, who boards once. A name
   can't hold a comma.
-- A line that holds nothing but the unseen marks that README.md lists is blank.
-- "and" separates names when it has a space, a comma or an end of the line on each side. A tab or a
-  no-break space counts as a space. Empty pieces are skipped, and a line of separators alone isn't
-  blank.
+- All of Unicode's white space, such as a tab, U+00A0 or U+3000, counts as a space at every prompt,
+  both between words and at either end of the line.
+- A line that holds nothing but spaces and the unseen marks that README.md lists is blank.
+- "and" separates names when it has a space, a comma or an end of the line on each side. Empty
+  pieces are skipped, and a line of separators alone isn't blank.
 - The steward answers each refused name in the order typed, spelled as typed. The rest of the line
   boards, and the doors stay open.
 - A word is whatever stands between spaces, so a name of three words weighs three. So does

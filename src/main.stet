@@ -41,7 +41,7 @@ table is_unseen_mark(char: Char) -> Bool {
 fn listen(edit input: io.Reader) -> Text {
   bytes = input.read_line() else return ""
   visible = unicode.split_where(bytes.utf8_lossy(), is_unseen_mark).join("")
-  line = Text(visible.trim())
+  line = Text(unicode.trim(visible))
   if line.equals_no_case_ascii("quit") { fail Quit {} }
   line
 }
