@@ -128,6 +128,18 @@ test "a name that ends in a full stop isn't given another" with scenarios {
   })
 }
 
+test "a quoted word is only followed by a full stop if it has no mark of its own" with scenarios {
+  (ticket, names, bet, ending) = each(
+    (1342, "Yahoo!, Ann", "1", `takes "Yahoo!"`),
+    (120, "Acme Corp., Ann, Cy", "1", `takes "Corp."`),
+    (3, five, "Ed", `takes "behaved".`),
+  )
+  with_program(() => {
+    paragraphs = play(ticket, "{names}\n\n{bet}\n").split_text("\n\n").map(page.unwrapped)
+    expect paragraphs.any(each => each.ends_with(ending))
+  })
+}
+
 test "the steward doesn't say your before a name that begins with the" with scenarios {
   with_program(() => {
     output = play(1, "the Vicar, my boss\n\nthe Vicar\n").words().list().join(" ")
