@@ -1229,6 +1229,27 @@ test "on the page, no sentence is closed twice, however a name ends" (
   })
 }
 
+const quotes: List<(Str, Str)> = [("", ""), ("\"", "\""), ("“", "”"), ("'", "'"), ("‘", "’")]
+
+type Quotes = Int where 0 <= it < quotes.size
+
+test "on the page, no full stop follows a quoted word that has closed its sentence" (
+  ticket: Int,
+  endings: [(ClosingMark, Quotes); 3],
+) with scenarios {
+  // The names are long, so that the word that's sighted is often one of theirs.
+  names = List.filled_by(3, seat => {
+    (mark, pair) = endings[seat]
+    (open, close) = quotes[pair]
+    List.filled_by(20, at => "{open}Rider{seat}x{at}{[".", "?", "!"][mark]}{close}").join(" ")
+  })
+
+  with_program(() => {
+    printed = play(ticket, "{names.join(",")}\n").words().map(written.unquoted)
+    expect printed.filter(word => word.last_bytes(2) is ".." | "?." | "!.") == []
+  })
+}
+
 // Reading the turns fails unless every version is made of written rungs, with the right people and
 // things in their slots, and with the last speaker's own insult and authority taken up.
 test "on the page, each complaint answers the last, and lands where the steward says" (

@@ -73,14 +73,20 @@ fn to_his_face(name: Str) -> Text {
   if name.lower_ascii().starts_with("the ") { to_his_face(name[4..]) } else { name }
 }
 
-// A phrase that closes the sentence by itself stands in for a full stop, or for its own mark.
+// A phrase that closes the sentence by itself stands in for a full stop, or for its own mark. In
+// quotes, it only stands in for a full stop.
 fn still_to_print(phrase: Str, remainder: Str) -> Str {
   from remainder
 
   match (phrase.last_bytes(1), remainder.first_bytes(1)) {
-    ("." | "?" | "!", ".") | ("?", "?") | ("!", "!") => remainder[1..]
+    (_, ".") if unquoted(phrase).last_bytes(1) is "." | "?" | "!" => remainder[1..]
+    ("?", "?") | ("!", "!") => remainder[1..]
     else => remainder
   }
+}
+
+pub fn unquoted(text: Str) -> Text {
+  unicode.split_where(text, char => `"'“”‘’`.contains("{char}")).join("")
 }
 
 fn after(text: Str, start: Str) -> Str? {
