@@ -52,6 +52,9 @@ README.md gives the stakes, the odds, the returns, the endings and how a title i
 - A name that begins with "the" twice loses both when it's spoken to, but never its last word. So
   "the the Vicar" is called "Vicar", and "The The" is called "The".
 - A name that ends in `.`, `?` or `!` takes no full stop after it, and no second mark like its own.
+- A quoted word that ends in one of those takes no full stop after the quotes, though it takes any
+  other mark. That goes for a name's own quotes too, single or double, straight or curly. Other
+  quoted words keep the full stop outside.
 - A line that's wholly a passenger's name is a bet of one on that name, and a runner is matched to a
   name before a number. Any other bet is divided at its first "on". A stake is "all" or digits,
   which may have a plus sign, as a card number may.

@@ -106,11 +106,15 @@ fn print_word(text: Spelling, mark: Mark, starts_sentence: Bool) -> Spelling {
 }
 
 // A name such as "Bo Jr." or "Yahoo!" closes a sentence by itself, so it takes no full stop, and no
-// second mark like its own.
+// second mark like its own. In quotes, it still takes no full stop.
 pub fn with_mark(text: Str, mark: Mark) -> Text {
-  ending = text.last_bytes(1)
+  ending = (if mark == "." { before_closing_quotes(text) } else { text }).last_bytes(1)
   is_closed = ending is "." | "?" | "!" and (mark == "." or mark == ending)
   if is_closed { text } else { text + mark }
+}
+
+fn before_closing_quotes(text: Str) -> Str {
+  unicode.split_suffix_where(text, char => char is '"' | '”' | '\'' | '’').0
 }
 
 fn add_word(edit written: Text, gap: Gap, word: Spelling) {

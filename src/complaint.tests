@@ -42,6 +42,14 @@ test with_mark {
   "Yahoo!", "!" => "Yahoo!"
 }
 
+test "a quoted word's own mark stands in for a full stop, and for nothing else" {
+  closed = each(`"Jr."`, `"Who?"`, `“Yahoo!”`, `"'Yahoo!'"`)
+  expect with_mark(closed, ".") == closed
+
+  (text, mark) = each((closed, ","), (closed, "!"), (`"Bo"`, "."), ("Smiths'", "."), (`""`, "."))
+  expect with_mark(text, mark) == text + mark
+}
+
 test "a complaint has to lose a word at every stop, and keep one" {
   height = each(1..=5)
   expect Complaint.of(sample_words().filter(word => word.marks.size != height)) is none
