@@ -62,3 +62,15 @@ test "$(grep -c '^STEWARD: Nobody dropped' out)" = 2001
 grep -qx '        THE GOOSE THE TUBA' out
 if grep -q "$(printf '\033')" out; then echo 'an escape got through'; exit 1; fi
 rode_once
+
+# In a crowd, nobody is called "the" anything to his face, however many of them his name has.
+{
+  seq 50000 | sed 's/.*/the/' | tr '\n' ' '
+  seq -f 'the O’Rider%g' 2000
+  printf '\302\240\n3 on No. 2000.\n'
+} | "$PROGRAM" --ticket 1 > out
+tr -s ' \n' ' ' < out > unwrapped
+grep -q 'fine word, O’Rider' unwrapped
+if grep -q 'fine word, the ' unwrapped; then echo 'somebody kept his "the"'; exit 1; fi
+grep -q '^STEWARD: 3 barley sugars on the O’Rider2000\.' out
+rode_once
