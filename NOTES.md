@@ -23,9 +23,10 @@ None.
 7. The same passengers in the same order, with the same ticket and the same runner backed first, get
    the same complaints, drifting words, commentary and stanzas as they did before there was a purse,
    and the same title unless mine is taken. That holds whatever I stake, suggest or bet later,
-   however the list was separated, and whatever was refused or dropped from it. The exception is a ride
-   on which a name with "the" is spoken to. Its complaints lose just that "the", and its race,
-   drifting words, commentary and poem may change to follow.
+   however the list was separated, and whatever was refused or dropped from it. There are two
+   exceptions. A quoted word that closes its own sentence has no full stop after it. And a name
+   that's spoken to has no "the", so that ride's race, drifting words, commentary and poem may
+   differ, though nothing else in its complaints does.
 8. My purse is always 10, less every stake, plus every return, and never goes below nothing.
 9. Each bet is settled once, at the odds shown when I placed it.
 10. Nothing that I suggest as a title changes my purse or a later ride.

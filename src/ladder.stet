@@ -100,7 +100,7 @@ pub fn Ladder.lingering(self, rung: Size) -> Ladder {
 }
 
 // Fills the slots. A slot's words all fall together, but for the "the" of a name that's spoken to,
-// and its punctuation follows the last of them.
+// and its punctuation follows the last of them. That one is always said, even if it's "the".
 pub fn Ladder.words(self, slots: Slots) -> List<Word> {
   var words = List<Word>()
   for token in @tokens {
