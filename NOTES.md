@@ -20,42 +20,44 @@ None.
 5. Complaints answer one another, both on the ground and at the top, and speak of the right people
    and things.
 6. Rides land in many different places, among them confessions, threats and proposals of marriage.
-7. The same passengers in the same order, with the same ticket and the same runner backed first, get
-   the same complaints, drifting words, commentary and stanzas as they did before there was a purse,
-   and the same title unless mine is taken. That holds whatever I stake, suggest or bet later,
-   however the list was separated, and whatever was refused or dropped from it. There are two
-   exceptions. A quoted word that closes its own sentence has no full stop after it. And a name
-   that's spoken to has no "the", so that ride's race, drifting words, commentary and poem may
-   differ, though nothing else in its complaints does.
+7. A ride's complaints, drifting words, commentary and poem are decided by its ticket, its
+   passengers in their order, which of them have just boarded as strangers, and the runner backed
+   first. Stakes, later bets, how the list was separated, and whatever was refused or dropped from
+   it make no difference. A title that I suggest can only replace that poem's title, and never
+   changes my purse or a later ride.
 8. My purse is always 10, less every stake, plus every return, and never goes below nothing.
 9. Each bet is settled once, at the odds shown when I placed it.
-10. Nothing that I suggest as a title changes my purse or a later ride.
 
 ## Other rules that a player would notice
-README.md gives the stakes, the odds, the returns, the endings and how a title is typed.
-- There are four stops above the ground, the last of which is the top.
-- Passengers speak in the order they were named, in exchanges of two or three. On the ground,
-  everybody but the first takes up the last speaker's insult, and appeals to a grander authority.
-  At the top, replies and interruptions answer within their own exchange.
-- Any number may ride. Voices and possessions only repeat once they've all been used. With fewer
-  than two names, the steward fills the car to five with strangers.
-- Names that differ only in case or extra spaces are the same passenger, who boards once. A name
-  can't hold a comma.
-- All of Unicode's white space, such as a tab, U+00A0 or U+3000, counts as a space at every prompt,
-  both between words and at either end of the line.
-- A line that holds nothing but spaces and the unseen marks that README.md lists is blank.
+### Boarding and typing
+- Any number may ride. With fewer than two names, the steward fills the car to five with strangers.
+  Choosing them uses the ticket's luck, so typing the same five gives another ride.
+- Names that differ only in case or extra spaces are the same passenger, who boards once.
 - "and" separates names when it has a space, a comma or an end of the line on each side. Empty
   pieces are skipped, and a line of separators alone isn't blank.
 - The steward answers each refused name in the order typed, spelled as typed. The rest of the line
   boards, and the doors stay open.
+- All of Unicode's white space, such as a tab, U+00A0 or U+3000, counts as a space at every prompt,
+  both between words and at either end of the line. A line that holds nothing but spaces and the
+  unseen marks that README.md lists is blank.
+- When the input ends, every remaining prompt is answered with a blank line, so the ride finishes,
+  and then the day.
+
+### The complaints
+- There are four stops above the ground, the last of which is the top.
+- Passengers speak in the order they were named, in exchanges of two or three. On the ground,
+  everybody but the first takes up the last speaker's insult, and appeals to a grander authority.
+  At the top, replies and interruptions answer within their own exchange.
+- Voices and possessions only repeat once they've all been used.
 - A word is whatever stands between spaces, so a name of three words weighs three. So does
   "Mum & Dad", since "&" is read out as a word.
 - A name that begins with "the" twice loses both when it's spoken to, but never its last word. So
   "the the Vicar" is called "Vicar", and "The The" is called "The".
-- A name that ends in `.`, `?` or `!` takes no full stop after it, and no second mark like its own.
-- A quoted word that ends in one of those takes no full stop after the quotes, though it takes any
-  other mark. That goes for a name's own quotes too, single or double, straight or curly. Other
-  quoted words keep the full stop outside.
+- A word that ends in `.`, `?` or `!` takes no full stop after it, and no second mark like its own.
+  In quotes, single or double, straight or curly, it still takes no full stop, but takes any other
+  mark. That goes for a name's own quotes too. Any other quoted word has its full stop outside.
+
+### Bets and the day
 - A line that's wholly a passenger's name is a bet of one on that name, and a runner is matched to a
   name before a number. Any other bet is divided at its first "on". A stake is "all" or digits,
   which may have a plus sign, as a card number may.
@@ -67,15 +69,14 @@ README.md gives the stakes, the odds, the returns, the endings and how a title i
 - The car waits for a blank line even when my purse is empty. No bet is taken at the top, where a
   line is read as a title.
 - The standings show my stake only beside the runners that I've backed on this ride.
-- The next ride is the one that the same names, typed in full, get on the next ticket. After the
-  largest ticket comes 0. A first ride on which strangers board isn't the one that their names would
-  get if typed, since choosing them uses the ticket's luck.
+- The next ride is the one that the same passengers, typed in full, get on the next ticket. After
+  the largest ticket comes 0.
 - The day only ends after the poem, unless I quit. Each ending has its own farewell, with the number
   of rides and my purse.
-- When the input ends, every remaining prompt is answered with a blank line, so the ride finishes,
-  and then the day.
-- The poem has a title and four stanzas, and the title is made of dropped words too. If the child
-  runs short of words, a stanza may be a single one.
+
+### The poem
+- The poem has a title and four stanzas. If the child runs short of words, a stanza may be a single
+  one.
 - A word of my title stands for any dropped word that differs only in case, in how an accent or an
   apostrophe was typed, or in the marks at its end, so "jr" is the "Jr." of "Bo Jr.". The words of
   her own title are free for mine.
