@@ -1,22 +1,18 @@
 // These tests run the real main on a simulated machine.
 import crc
 import unicode
-import server/scenarios { CommandResult, run_command, start_command }
+import server/scenarios { run_command }
 import ./exchanges
 import ./page {
   Ride, after_the_poem, at_the_doors, bare_words, before_the_poem, from_the_ground, in_purse,
   names_on_card, names_settled, nth, removed, rides_in, so_many_words,
 }
+import ./player {
+  CarSize, awkward_names, curled, five, names_with_apostrophes, play, read_five, recased, ride_of,
+  to_the_end, to_the_top, with_program, with_ride,
+}
 import ./plot { Landing }
 import ./written { Choices }
-
-fn with_program(scene: fn()) { scenarios.run(main, autostart: false, scene) }
-
-fn play(ticket: Int, input: Str) -> Text {
-  result = run_command("--ticket={ticket}", input: input)
-  expect result.exit_code == 0 and result.stderr == ""
-  result.stdout
-}
 
 test "a ticket always gives the same ride, and another gives another" with scenarios {
   with_program(() => {
@@ -148,11 +144,6 @@ test "the steward doesn't say your before a name that begins with the" with scen
   })
 }
 
-// Rides with a bet on the first of these passengers.
-fn ride_of(ticket: Int, names: [Text]) -> Ride {
-  page.read_ride(play(ticket, "{names.join(", ")}\n\n1\n"), names, 0)
-}
-
 test "the Vicar is Vicar to his face, but not in a heading or on the card" with scenarios {
   with_program(() => {
     [ground, first, ..] = ride_of(0, ["Ann", "the Vicar", "Bo"]).pages else panic("no stops")
@@ -204,8 +195,6 @@ test "a ticket has to be a number" with scenarios {
 
 // These tests are about the purse.
 
-const five = "Ann, Bo, Cy, Di, Ed"
-
 fn placed(stake: Int, name: Str, odds: Int, left: Int) -> Text {
   amount = if stake == 1 { "One barley sugar" } else { "{stake} barley sugars" }
   "STEWARD: {amount} on {name}. That's at {odds} to 1, and leaves you {left}."
@@ -242,11 +231,6 @@ fn farewell(left: Int, rides: Int) -> Text {
 
   "STEWARD: {page.so_many_sugars(left)} after {rides} ride{if rides == 1 { "" } else { "s" }}, {ending}"
 }
-
-// The blank lines that go from the ground to the top, and hear the poem.
-const to_the_end = "\n\n\n\n\n"
-
-fn read_five(output: Str) -> Ride { page.read_ride(output, ["Ann", "Bo", "Cy", "Di", "Ed"], 0) }
 
 test "the steward explains the purse, the fare and the stakes" with scenarios {
   with_program(() => {
@@ -588,8 +572,6 @@ fn used_up(word: Str) -> Text {
   "STEWARD: She hasn't enough of \"{word}\" for both that title and her poem."
 }
 
-const to_the_top = "\n\n\n\n"
-
 // Rides to the top of ticket 3 with a bet on Ed, and then types these lines.
 fn suggest(lines: Str) -> Text { play(3, "{five}\n\nEd\n{to_the_top}{lines}") }
 
@@ -807,23 +789,6 @@ test "a joiner is kept, and an escape is replaced" with scenarios {
 const pronouns: List<Str> =
   "i me myself you yourself he him she her it we us they them".words().list()
 
-// Each bit of `capitals` swaps the case of one letter.
-fn recased(text: Str, capitals: Int) -> Text {
-  var typed = ""
-  for at, letter in text.char_list() {
-    is_swapped = at < 8 and (capitals >> at) & 1 == 1
-    other = if unicode.is_upper(letter) {
-      unicode.lower_char(letter)
-    } else {
-      unicode.upper_char(letter)
-    }
-
-    typed.push_char(if is_swapped { other } else { letter })
-  }
-
-  typed
-}
-
 test "every pronoun is refused, in every mix of cases" with scenarios {
   typed = pronouns.flat_map(word => List.filled_by(1 << word.size, bits => recased(word, bits)))
   with_program(() => {
@@ -1005,44 +970,6 @@ test "whatever parts a name's words is a space at either end of every line" with
 
 // The rest of this file checks the rules as a player would, from the printed page alone.
 
-type CarSize = Int where 2 <= it <= everybody.size
-
-// There are more of these than voices, possessions or authorities, and many are awkward.
-const everybody: List<Text> = [
-  "Ann",
-  "Lady Agatha Crumb",
-  "Zoë",
-  "\{thing}",
-  "goose",
-  "Mr. I",
-  "the",
-  "émile",
-  "2",
-  "Bo Jr.",
-  "/",
-  "a",
-  "Who?",
-  "Yahoo!",
-  "李 白",
-  "Cy & Di",
-  "The Right Honourable Sir Peregrine Fitzroy of the Isles",
-]
-
-// These start anywhere in `everybody`.
-fn awkward_names(ticket: Int, size: CarSize) -> List<Text> {
-  first = ticket.floor_mod(everybody.size)
-  List.filled_by(size, at => everybody[(first + at) % everybody.size])
-}
-
-// Rides with `size` passengers, and bets on one by name.
-fn with_ride(ticket: Int, size: CarSize, pick: u8, check: fn(Ride)) {
-  names = awkward_names(ticket, size)
-  backed = Int(pick) % size
-  with_program(() => {
-    check(page.read_ride(play(ticket, "{names.join(",")}\n\n{names[backed]}\n"), names, backed))
-  })
-}
-
 test "on the page, each version is the last one with words removed" (ticket: Int, size: CarSize)
     with scenarios {
   with_ride(ticket, size, 0, ride => {
@@ -1154,23 +1081,6 @@ test "on the page, a title is taken just when its words are spare, and changes n
     expect after_the_poem(rides[0]) == after_the_poem(plain[0]) and rides[1..] == plain[1..]
     expect_only_dropped_words(mine)
   })
-}
-
-// Each bit of `curls` curls one of the first eight apostrophes.
-fn curled(text: Str, curls: u8) -> Text {
-  var typed = "", left = curls
-  for char in text.chars {
-    typed.push_char(if char == '\'' and left % 2 == 1 { '’' } else { char })
-    if char == '\'' { left /= 2 }
-  }
-
-  typed
-}
-
-// These share words with one another, and with the grammar.
-fn names_with_apostrophes(curls: u8) -> List<Text> {
-  listed = curled("O'Brien, Pat O'Brien, m'lud, Almighty's aunt, Rock'n'Roll", curls)
-  listed.split_text(", ").map(name => Text(name))
 }
 
 test "on the page, a name is the same with either apostrophe, and is printed as it boarded" (
