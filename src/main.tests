@@ -4,14 +4,18 @@ import unicode
 import server/scenarios { run_command }
 import ./exchanges
 import ./page {
-  Ride, after_the_poem, at_the_doors, bare_words, before_the_poem, from_the_ground, in_purse,
-  names_on_card, names_settled, nth, removed, rides_in, so_many_words,
+  Ride, after_the_poem, at_the_doors, bare_words, before_the_poem, from_the_ground, names_on_card,
+  names_settled, nth, removed, rides_in, so_many_words,
 }
 import ./player {
   CarSize, awkward_names, curled, five, names_with_apostrophes, play, read_five, recased, ride_of,
   to_the_end, to_the_top, with_program, with_ride,
 }
 import ./plot { Landing }
+import ./speeches {
+  aboard, already_aboard, answer_to_quit, farewell, in_purse, no_words, not_a_name, not_a_runner,
+  not_a_stake, not_dropped, offer, placed, title_prompt, too_long, used_up,
+}
 import ./written { Choices }
 
 test "a ticket always gives the same ride, and another gives another" with scenarios {
@@ -48,7 +52,7 @@ test "with no input at all, strangers ride to the top" with scenarios {
 
 test "a name that's taken is turned away" with scenarios {
   with_program(() => {
-    expect play(1, "Ann, Bo\nann\n").contains("STEWARD: We already have ann aboard.\n(2 aboard.")
+    expect play(1, "Ann, Bo\nann\n").contains("{already_aboard("ann")}\n(2 aboard.")
   })
 }
 
@@ -82,7 +86,7 @@ test "the car waits at each stop, and quit leaves it" with scenarios {
   with_program(() => {
     output = play(1, "Ann, Bo\n\nAnn\n\nQuit\n")
     expect output.contains("== STOP 1") and not output.contains("== STOP 2")
-    expect output.ends_with("It is a long one.\n")
+    expect output.ends_with(answer_to_quit)
   })
 }
 
@@ -92,8 +96,7 @@ test "quit leaves at any prompt" with scenarios {
     whole = play(1, answers.join(""))
     for given in 0..=answers.size {
       output = play(1, "{answers[..given].join("")} quit \n")
-      before =
-        output.strip_suffix("STEWARD: Mind the step. It is a long one.\n") else panic("stuck")
+      before = output.strip_suffix(answer_to_quit) else panic("stuck")
       expect whole.starts_with(before) and before.count("\n== STOP") == (given - 4).clamp(0, 3)
     }
   })
@@ -194,43 +197,6 @@ test "a ticket has to be a number" with scenarios {
 }
 
 // These tests are about the purse.
-
-fn placed(stake: Int, name: Str, odds: Int, left: Int) -> Text {
-  amount = if stake == 1 { "One barley sugar" } else { "{stake} barley sugars" }
-  "STEWARD: {amount} on {name}. That's at {odds} to 1, and leaves you {left}."
-}
-
-fn not_a_runner(runners: Int) -> Text {
-  "STEWARD: Not a runner, I'm afraid. A name from the card, or a number from 1 to {runners}."
-}
-
-fn not_a_stake(left: Int) -> Text {
-  if left == 0 {
-    return "STEWARD: Not a stake I can take. Your purse is empty."
-  }
-
-  "STEWARD: Not a stake I can take. A whole number from 1 to {left}, if you please."
-}
-
-fn offer(left: Int) -> Text {
-  "STEWARD: You are {30 - left} short of the fare home. Say again for another ride, or give me a "
-    + "blank line to call it a day."
-}
-
-fn farewell(left: Int, rides: Int) -> Text {
-  ending = if left == 0 {
-    "so you must take the stairs. There are two hundred million of them, but the first few are no "
-      + "effort at all."
-  } else if left < 30 {
-    "and you are calling it a day. Up here it is always day, so I shall put you down as lost "
-      + "property. Somebody may claim you."
-  } else {
-    "and you have made the fare home! Do sit down before we land. Everything that you didn't say "
-      + "up here will weigh a ton."
-  }
-
-  "STEWARD: {page.so_many_sugars(left)} after {rides} ride{if rides == 1 { "" } else { "s" }}, {ending}"
-}
 
 test "the steward explains the purse, the fare and the stakes" with scenarios {
   with_program(() => {
@@ -347,7 +313,7 @@ test "a passenger called quit can be backed, but quit alone still leaves" with s
   with_program(() => {
     output = play(3, "Ann, quit\n\n{each("1 on quit", "2")}\n\n\n\n\nQUIT\n")
     expect names_settled(output) == ["quit"] and not output.contains("A child,")
-    expect output.ends_with("It is a long one.\n")
+    expect output.ends_with(answer_to_quit)
     expect not play(3, "Ann, quit\n\nquit\n").contains("One barley sugar on")
   })
 }
@@ -357,7 +323,7 @@ test "the car waits for a blank line, even with nothing left to stake" with scen
     output = play(3, "{five}\n\nall on Ann\n\nEd\nall on Ed\nquit\n")
     expect output.contains("== STOP 1") and not output.contains("== STOP 2")
     expect output.ends_with(
-      "(More bets, one to a line, or a blank line to go up.)\nSTEWARD: Mind the step. It is a long one.\n"
+      "(More bets, one to a line, or a blank line to go up.)\n{answer_to_quit}"
     )
   })
 }
@@ -413,7 +379,7 @@ test "quit leaves from the offer of another ride, and from that ride" with scena
   with_program(() => {
     answers = "{five}\n\nEd\n{to_the_end}{each("", "what\n", "again\n", "again\nAnn\nBo\n")}"
     output = play(3, "{answers}QUIT\nagain\n")
-    before = output.strip_suffix("STEWARD: Mind the step. It is a long one.\n") else panic("stuck")
+    before = output.strip_suffix(answer_to_quit) else panic("stuck")
     expect play(3, answers).starts_with(before) and before.count("\n== STOP") == 3
     expect not before.contains("after 1 ride")
   })
@@ -558,20 +524,6 @@ test "a day of any bets goes as the model says, and they change nothing in the s
 
 // These tests are about the poem's title.
 
-const title_prompt =
-  "(Suggest a title in dropped words, or give a blank line to leave it to her.)\n"
-
-const no_words = "STEWARD: A title needs a word in it, I'm afraid."
-const too_long = "STEWARD: That's too long for her, as she can only hold 4 words at once."
-
-fn not_dropped(word: Str) -> Text {
-  "STEWARD: Nobody dropped \"{word}\", and she has only the words that fell."
-}
-
-fn used_up(word: Str) -> Text {
-  "STEWARD: She hasn't enough of \"{word}\" for both that title and her poem."
-}
-
 // Rides to the top of ticket 3 with a bet on Ed, and then types these lines.
 fn suggest(lines: Str) -> Text { play(3, "{five}\n\nEd\n{to_the_top}{lines}") }
 
@@ -675,20 +627,11 @@ test "a dropped name goes into a title in any case, with or without its marks" w
 
 test "quit leaves after a title is refused, and no poem is read" with scenarios {
   with_program(() => {
-    expect suggest("?!\nQuit\ncheese\n")
-      .ends_with("{no_words}\n{title_prompt}STEWARD: Mind the step. It is a long one.\n")
+    expect suggest("?!\nQuit\ncheese\n").ends_with("{no_words}\n{title_prompt}{answer_to_quit}")
   })
 }
 
 // These tests are about how names are typed.
-
-fn aboard(count: Int) -> Text {
-  "({count} aboard. More names, or a blank line to close the doors.)"
-}
-
-fn not_a_name(typed: Str) -> Text {
-  "STEWARD: I can't put \"{typed}\" on the card. A name, if you please."
-}
 
 test "a pronoun is refused, and the others ride as if it hadn't been typed" with scenarios {
   with_program(() => {
@@ -740,8 +683,7 @@ test "a line of separators boards nobody, and leaves the doors open" with scenar
 test "refusals come in the order typed, and strangers fill the places" with scenarios {
   with_program(() => {
     output = play(3, "Ann and ann and I\n\n")
-    expect at_the_doors(output)[..3]
-      == ["STEWARD: We already have ann aboard.", not_a_name("I"), aboard(1)]
+    expect at_the_doors(output)[..3] == [already_aboard("ann"), not_a_name("I"), aboard(1)]
     expect names_on_card(output).size == 5 and names_on_card(output)[0] == "Ann"
   })
 }
@@ -772,7 +714,7 @@ test "an unseen mark doesn't disguise a pronoun, or a blank line" with scenarios
 test "O’Brien and O'Brien are one passenger, who is printed as he boarded" with scenarios {
   with_program(() => {
     output = play(1, "O’Brien, O'Brien, Ann, Bo\n\nO'Brien\n{to_the_top}O'Brien\n")
-    expect at_the_doors(output) == ["STEWARD: We already have O'Brien aboard.", aboard(3)]
+    expect at_the_doors(output) == [already_aboard("O'Brien"), aboard(3)]
     expect names_on_card(output) == ["O’Brien", "Ann", "Bo"]
 
     ride = page.read_ride(output, names_on_card(output), 0)
@@ -859,7 +801,7 @@ test "however a list is typed, its passengers board, and ride as those of a plai
       } else if seated.add(entry.meant) {
         names.push(entry.spelling())
       } else {
-        answers.push("STEWARD: We already have {entry.spelling()} aboard.")
+        answers.push(already_aboard(entry.spelling()))
       }
     }
 
@@ -947,7 +889,7 @@ test "quit leaves at each kind of prompt, with any space beside it" with scenari
   )
   with_program(() => {
     plain = play(3, "{answers}quit\n")
-    expect plain.ends_with("It is a long one.\n")
+    expect plain.ends_with(answer_to_quit)
     for space in spaces {
       expect play(3, "{answers}quit{space}\n") == plain
       expect play(3, "{answers}{space}quit\n") == plain
@@ -1091,8 +1033,7 @@ test "on the page, a name is the same with either apostrophe, and is printed as 
   (names, again) = (names_with_apostrophes(boarded), names_with_apostrophes(retyped))
   with_program(() => {
     output = play(ticket, "{(names + again).join(", ")}\n\n{again.join("\n")}\n")
-    expect at_the_doors(output)
-      == again.map(name => "STEWARD: We already have {name} aboard.") + [aboard(names.size)]
+    expect at_the_doors(output) == again.map(already_aboard) + [aboard(names.size)]
     expect names_on_card(output) == names and names_settled(output) == names
     expect exchanges.read_turns(page.read_ride(output, names, 0)).size == names.size
   })

@@ -220,9 +220,3 @@ pub fn nth(place: Int) -> Text { ["1st", "2nd", "3rd"].get(place - 1) else "{pla
 pub fn so_many_words(count: Int) -> Text {
   if count == 1 { "1 word" } else { "{count} words" }
 }
-
-pub fn so_many_sugars(count: Int) -> Text {
-  if count == 1 { "1 barley sugar" } else { "{count} barley sugars" }
-}
-
-pub fn in_purse(count: Int) -> Text { "STEWARD: You have {so_many_sugars(count)} in your purse." }

@@ -1,5 +1,5 @@
 // Plays the real main on a simulated machine, for the tests of every subject. page.tests reads what
-// it prints.
+// it prints, and speeches.tests has what the steward should say.
 import unicode
 import server/scenarios { run_command }
 import ./main
