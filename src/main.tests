@@ -5,7 +5,7 @@ import server/scenarios { run_command }
 import ./exchanges
 import ./page {
   Ride, after_the_poem, at_the_doors, bare_words, before_the_poem, from_the_ground, names_on_card,
-  names_settled, nth, removed, rides_in, so_many_words,
+  names_settled, nth, removed, rides_in, so_many_words, unwrapped,
 }
 import ./player {
   CarSize, awkward_names, curled, five, names_with_apostrophes, play, read_five, recased, ride_of,
@@ -121,7 +121,7 @@ test "a poem is finished even when the child's adjectives run out" with scenario
 
 test "a name that ends in a full stop isn't given another" with scenarios {
   with_program(() => {
-    output = play(0, "Ann, Bo Jr., Cy\n\nBo Jr.\n").words().list().join(" ")
+    output = unwrapped(play(0, "Ann, Bo Jr., Cy\n\nBo Jr.\n"))
     expect output.contains("Manky is a fine word, Bo Jr. Your umbrella")
     expect output.contains("One barley sugar on Bo Jr. That's at 2 to 1")
   })
@@ -134,14 +134,14 @@ test "a quoted word is only followed by a full stop if it has no mark of its own
     (3, five, "Ed", `takes "behaved".`),
   )
   with_program(() => {
-    paragraphs = play(ticket, "{names}\n\n{bet}\n").split_text("\n\n").map(page.unwrapped)
+    paragraphs = play(ticket, "{names}\n\n{bet}\n").split_text("\n\n").map(unwrapped)
     expect paragraphs.any(each => each.ends_with(ending))
   })
 }
 
 test "the steward doesn't say your before a name that begins with the" with scenarios {
   with_program(() => {
-    output = play(1, "the Vicar, my boss\n\nthe Vicar\n").words().list().join(" ")
+    output = unwrapped(play(1, "the Vicar, my boss\n\nthe Vicar\n"))
     expect output.contains("One barley sugar on the Vicar.")
     expect not output.lower_ascii().contains("your the vicar")
   })
@@ -178,15 +178,13 @@ test "the falls when a sentence turns to speak to the Vicar" with scenarios {
     expect ride.pages[3].complaints[2].ends_with("I am single, and I blame the Vicar.")
     expect ride.pages[4].complaints[2] == "I am single, Vicar."
     expect ride.row(4, 1)[..3] == ["2nd", "Ann", "4"] and ride.row(4, 2)[..3] == ["2nd", "Bo", "4"]
-
-    fallen = [1, 2, 3, 4].sum(stop => ride.fallen(stop).size)
-    expect ride.pages[4].cabin.starts_with("{fallen} words are adrift.")
+    ride.expect_number_adrift(4)
   })
 }
 
 test "a plural name isn't given a singular verb" with scenarios {
   with_program(() => {
-    output = play(3, "the Smiths, Mum & Dad, the twins, Ann\nthe twins\n").words().list().join(" ")
+    output = unwrapped(play(3, "the Smiths, Mum & Dad, the twins, Ann\nthe twins\n"))
     expect output.contains("that actionable is a strong word")
     expect not output.contains(each("Mum & Dad thinks", "the twins is"))
   })
@@ -200,7 +198,7 @@ test "a ticket has to be a number" with scenarios {
 
 test "the steward explains the purse, the fare and the stakes" with scenarios {
   with_program(() => {
-    said = page.unwrapped(play(3, "{five}\n\nquit\n"))
+    said = unwrapped(play(3, "{five}\n\nquit\n"))
     expect said.contains(each("10 barley sugars", "the fare home is 30", `"3 on"`, `"all on"`))
   })
 }
@@ -253,7 +251,8 @@ test "bets are taken at every stop, each at that stop's odds" with scenarios {
       "2 on Ed at 4 to 1 came 1st returns 10",
       "1 on Di at 2 to 1 came 3rd returns 0",
     ]
-    expect ride.purse == in_purse(23) and ride.row(4, 4)[4] == "<- your bet: 5"
+    expect ride.purse == in_purse(23)
+    ride.expect_stake_shown(4, 4, 5)
     expect page.story(output) == page.story(play(3, "{five}\n\nAnn\n"))
   })
 }
@@ -481,8 +480,7 @@ fn expect_as_modelled(ride: Ride, model: ModelRide) {
   for stop in 1..=4 {
     for seat in 0..ride.names.size {
       staked = model.bets.filter(bet => bet.seat == seat and bet.stop < stop).sum(bet => bet.stake)
-      notes = ride.row(stop, seat)[if stop == 4 { 4 } else { 5 }..]
-      expect notes.join(" ") == if staked == 0 { "" } else { "<- your bet: {staked}" }
+      ride.expect_stake_shown(stop, seat, staked)
     }
   }
 }
@@ -928,7 +926,7 @@ test "on the page, each version is the last one with words removed" (ticket: Int
 }
 
 fn expect_only_dropped_words(ride: Ride) {
-  var dropped = [1, 2, 3, 4].flat_map(stop => ride.fallen(stop))
+  var dropped = ride.fallen_by(4)
   expect ride.poem.count("\n\n") == 4 and bare_words(ride.poem).size >= 5
   for word in bare_words(ride.poem) {
     at = dropped.find(word) else panic("{word} wasn't dropped that often")
@@ -956,7 +954,7 @@ const closings: List<Str> = ["", " ", ",", ".", ":", ";", "?", "!", "?!", " ..."
 // The word in lower case and without marks, which is "" for marks alone.
 fn Pick.word(self, ride: Ride) -> Text {
   words = match @source {
-    :fallen => [1, 2, 3, 4].flat_map(stop => ride.fallen(stop))
+    :fallen => ride.fallen_by(4)
     :stanzas => bare_words(ride.stanzas())
     :her_title => bare_words(ride.title())
     :the_top => bare_words(ride.pages[4].complaints.join(" "))
@@ -977,7 +975,7 @@ fn model_refusal(words: [Text], ride: Ride) -> Text? {
   if words.is_empty() { return no_words }
   if words.size >= 5 { return too_long }
 
-  dropped = [1, 2, 3, 4].flat_map(stop => ride.fallen(stop))
+  dropped = ride.fallen_by(4)
   whole_poem = words + bare_words(ride.stanzas())
   for word in words {
     if not dropped.has(word) { return not_dropped(unicode.upper(word)) }
@@ -1048,7 +1046,7 @@ test "on the page, a title can use a word as often as it's spare, with either ap
   names = names_with_apostrophes(boarded)
   with_program(() => {
     hers = ride_of(ticket, names)
-    dropped = [1, 2, 3, 4].flat_map(stop => hers.fallen(stop)).map(each => each.replace("’", "'"))
+    dropped = hers.fallen_by(4).map(each => each.replace("’", "'"))
     choices = dropped.filter(each => each.has('\''))
     if choices.is_empty() { return }  // On a few rides, nobody is named.
     word = choices[Int(pick) % choices.size]
@@ -1149,10 +1147,8 @@ test "on the page, nobody is called the anything to his face, and only printed w
     expect exchanges.read_turns(ride).size == names.size
     expect_only_dropped_words(ride)
     for stop in 1..=4 {
-      counts = ride.pages[stop].counts()
-      missing = ride.pages[0].counts().sum() - counts.sum()
-      expect ride.pages[stop].cabin.starts_with("{missing} words are adrift. ")
-      for seat, count in counts { expect ride.row(stop, seat)[2] == "{count}" }
+      ride.expect_number_adrift(stop)
+      for seat, count in ride.pages[stop].counts() { expect ride.row(stop, seat)[2] == "{count}" }
     }
   })
 }
@@ -1161,11 +1157,9 @@ test "on the page, the words adrift are the ones that went missing" (ticket: Int
     with scenarios {
   with_ride(ticket, size, 0, ride => {
     for stop in 1..=4 {
-      here = ride.pages[stop]
-      missing = ride.pages[0].counts().sum() - here.counts().sum()
-      expect here.cabin.starts_with("{missing} words are adrift. ")
+      ride.expect_number_adrift(stop)
 
-      fallen = ride.fallen(stop)
+      (here, fallen) = (ride.pages[stop], ride.fallen(stop))
       expect not here.in_view.is_empty()
       for word in here.in_view { expect fallen.has(bare_words(word)[0]) }
     }
@@ -1191,8 +1185,7 @@ test "on the page, the standings count the words, give the odds and mark the bet
           expect row[3..5] == ["No. {seat + 1}", "{ride.fair_odds(stop, seat)} to 1"]
         }
 
-        notes = row[if stop == 4 { 4 } else { 5 }..]
-        expect notes.join(" ") == if seat == ride.backed { "<- your bet: 1" } else { "" }
+        ride.expect_stake_shown(stop, seat, if seat == ride.backed { 1 } else { 0 })
       }
     }
   })

@@ -151,6 +151,15 @@ pub fn Ride.fallen(self, stop: Int) -> List<Text> {
   fallen
 }
 
+// The words that went missing on the way up to this stop from the ground.
+pub fn Ride.fallen_by(self, stop: Int) -> List<Text> {
+  List.filled_by(stop, below => below + 1).flat_map(each => @fallen(each))
+}
+
+pub fn Ride.expect_number_adrift(self, stop: Int) {
+  expect @pages[stop].cabin.starts_with("{@fallen_by(stop).size} words are adrift. ")
+}
+
 // Who a passenger is said to be on the ground, and who they're speaking to.
 pub data Introduction { voice: Text, possession: Text, addressee: Size }
 
@@ -166,6 +175,12 @@ pub fn Ride.introduction(self, seat: Size) -> Introduction {
 // The row of the standings that has this passenger in it.
 pub fn Ride.row(self, stop: Int, seat: Size) -> List<Text> {
   @pages[stop].rows.first_where(row => row[1] == @names[seat]) else panic("not in the standings")
+}
+
+// A row ends with the stake, if there is one. At the top, it has one cell fewer before that.
+pub fn Ride.expect_stake_shown(self, stop: Int, seat: Size, staked: Int) {
+  notes = @row(stop, seat)[if stop == 4 { 4 } else { 5 }..]
+  expect notes.join(" ") == if staked == 0 { "" } else { "<- your bet: {staked}" }
 }
 
 // How many words each passenger has on this page.
