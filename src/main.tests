@@ -5,11 +5,11 @@ import server/scenarios { run_command }
 import ./exchanges
 import ./page {
   Ride, after_the_poem, at_the_doors, bare_words, before_the_poem, from_the_ground, names_on_card,
-  names_settled, nth, removed, rides_in, so_many_words, unwrapped,
+  names_settled, nth, read_ride, removed, rides_in, so_many_words, unwrapped,
 }
 import ./player {
-  CarSize, awkward_names, curled, five, names_with_apostrophes, play, read_five, recased, ride_of,
-  to_the_end, to_the_top, with_program, with_ride,
+  CarSize, awkward_names, boarding, curled, five, names_with_apostrophes, play, recased, ride_of,
+  to_the_end, to_the_top, with_program,
 }
 import ./plot { Landing }
 import ./speeches {
@@ -114,7 +114,7 @@ test "the ticket that's printed gives the same ride, however the bet is placed" 
 // This ride's poem once lost its last stanza.
 test "a poem is finished even when the child's adjectives run out" with scenarios {
   with_program(() => {
-    ride = page.read_ride(play(48120, "Ann Lee, Bo Po\n"), ["Ann Lee", "Bo Po"], 0)
+    ride = read_ride(play(48120, "Ann Lee, Bo Po\n"), ["Ann Lee", "Bo Po"])
     expect ride.poem.count("\n\n") == 4
   })
 }
@@ -131,7 +131,7 @@ test "a quoted word is only followed by a full stop if it has no mark of its own
   (ticket, names, bet, ending) = each(
     (1342, "Yahoo!, Ann", "1", `takes "Yahoo!"`),
     (120, "Acme Corp., Ann, Cy", "1", `takes "Corp."`),
-    (3, five, "Ed", `takes "behaved".`),
+    (3, "Ann, Bo, Cy, Di, Ed", "Ed", `takes "behaved".`),
   )
   with_program(() => {
     paragraphs = play(ticket, "{names}\n\n{bet}\n").split_text("\n\n").map(unwrapped)
@@ -198,15 +198,15 @@ test "a ticket has to be a number" with scenarios {
 
 test "the steward explains the purse, the fare and the stakes" with scenarios {
   with_program(() => {
-    said = unwrapped(play(3, "{five}\n\nquit\n"))
+    said = unwrapped(play(3, "{boarding(five)}quit\n"))
     expect said.contains(each("10 barley sugars", "the fare home is 30", `"3 on"`, `"all on"`))
   })
 }
 
 test "a bet at the card's odds wins, while the leaders' odds shorten" with scenarios {
   with_program(() => {
-    output = play(3, "{five}\n\nEd\n")
-    ride = read_five(output)
+    output = play(3, "{boarding(five)}Ed\n")
+    ride = read_ride(output, five)
     expect ride.pages[0].rows.map(row => row[3]) == List.filled(5, "4 to 1")
     for (stop, leader, odds) in [(1, "Cy", "3 to 1"), (2, "Ed", "3 to 1"), (3, "Di", "2 to 1")] {
       for row in ride.pages[stop].rows {
@@ -222,8 +222,8 @@ test "a bet at the card's odds wins, while the leaders' odds shorten" with scena
 test "a bad bet takes nothing, and the steward says what's wrong with it" with scenarios {
   with_program(() => {
     stakes = "0 on Ann\n11 on Ann\n-1 on Ann\n1.5 on Ann\n{"9".repeat(30)} on Ann"
-    output = play(3, "{five}\n\n{stakes}\n2 on Zed\n2 on 6\nAll on Ann\n\nEd\nall on Ed\n")
-    ride = read_five(output)
+    output = play(3, "{boarding(five)}{stakes}\n2 on Zed\n2 on 6\nAll on Ann\n\nEd\nall on Ed\n")
+    ride = read_ride(output, five)
     expect ride.pages[0].answers
       == List.filled(5, not_a_stake(10))
         + List.filled(2, not_a_runner(5))
@@ -236,8 +236,8 @@ test "a bad bet takes nothing, and the steward says what's wrong with it" with s
 
 test "bets are taken at every stop, each at that stop's odds" with scenarios {
   with_program(() => {
-    output = play(3, "{five}\n\n2 on Ann\n\nCy\n\n3 ON 5\n\n2 on ed\nDi\n")
-    ride = read_five(output)
+    output = play(3, "{boarding(five)}2 on Ann\n\nCy\n\n3 ON 5\n\n2 on ed\nDi\n")
+    ride = read_ride(output, five)
     expect ride.pages[..4].map(each => each.answers) == [
       [placed(2, "Ann", 4, 8)],
       [placed(1, "Cy", 3, 7)],
@@ -253,13 +253,13 @@ test "bets are taken at every stop, each at that stop's odds" with scenarios {
     ]
     expect ride.purse == in_purse(23)
     ride.expect_stake_shown(4, 4, 5)
-    expect page.story(output) == page.story(play(3, "{five}\n\nAnn\n"))
+    expect page.story(output) == page.story(play(3, "{boarding(five)}Ann\n"))
   })
 }
 
 test "leaders share the short odds, and a dead heat divides each return" with scenarios {
   with_program(() => {
-    ride = read_five(play(12, "{five}\n\n3 on Bo\nAnn\n\n\n\n3 on Ed\n"))
+    ride = read_ride(play(12, "{boarding(five)}3 on Bo\nAnn\n\n\n\n3 on Ed\n"), five)
     expect List.filled_by(5, seat => ride.row(1, seat)[4])
       == ["4 to 1", "4 to 1", "4 to 1", "3 to 1", "3 to 1"]
     expect ride.bets == [
@@ -274,7 +274,7 @@ test "leaders share the short odds, and a dead heat divides each return" with sc
 test "a winning bet returns at least one, however many tie" with scenarios {
   with_program(() => {
     output = play(6, "Ann, Bo, Cy\n\nAnn\n\n\n\nCy\n5 on Cy\n")
-    ride = page.read_ride(output, ["Ann", "Bo", "Cy"], 0)
+    ride = read_ride(output, ["Ann", "Bo", "Cy"])
     expect ride.bets == [
       "1 on Ann at 2 to 1 came 1st, in a dead heat of 3 returns 1",
       "1 on Cy at 1 to 1 came 1st, in a dead heat of 3 returns 1",
@@ -287,15 +287,15 @@ test "a winning bet returns at least one, however many tie" with scenarios {
 test "a name that looks like a bet is a name" with scenarios {
   with_program(() => {
     names: List<Text> = ["Ann", "2 on Ann", "Stratford on Avon"]
-    output = play(3, "{names.join(", ")}\n\n2 on Ann\n3 on Stratford on Avon\n2 on 1\n")
-    expect page.read_ride(output, names, 1).pages[0].answers
+    output = play(3, "{boarding(names)}2 on Ann\n3 on Stratford on Avon\n2 on 1\n")
+    expect read_ride(output, names, 1).pages[0].answers
       == [placed(1, names[1], 2, 9), placed(3, names[2], 2, 6), placed(2, "Ann", 2, 4)]
   })
 }
 
 test "a number is taken as the steward prints it, for a runner but not for a stake" with scenarios {
   with_program(() => {
-    ride = read_five(play(3, "{five}\n\n3 on No. 2\nno 2\nNO.2\n2.\nNo. 6\n2. on Bo\n"))
+    ride = read_ride(play(3, "{boarding(five)}3 on No. 2\nno 2\nNO.2\n2.\nNo. 6\n2. on Bo\n"), five)
     expect ride.pages[0].answers == [
       placed(3, "Bo", 4, 7),
       placed(1, "Bo", 4, 6),
@@ -319,7 +319,7 @@ test "a passenger called quit can be backed, but quit alone still leaves" with s
 
 test "the car waits for a blank line, even with nothing left to stake" with scenarios {
   with_program(() => {
-    output = play(3, "{five}\n\nall on Ann\n\nEd\nall on Ed\nquit\n")
+    output = play(3, "{boarding(five)}all on Ann\n\nEd\nall on Ed\nquit\n")
     expect output.contains("== STOP 1") and not output.contains("== STOP 2")
     expect output.ends_with(
       "(More bets, one to a line, or a blank line to go up.)\n{answer_to_quit}"
@@ -329,9 +329,10 @@ test "the car waits for a blank line, even with nothing left to stake" with scen
 
 test "a bet that's typed at the top isn't taken" with scenarios {
   with_program(() => {
-    output = play(3, "{five}\n\nAnn\n\n\n\n\nall on Ed\n")
+    output = play(3, "{boarding(five)}Ann\n\n\n\n\nall on Ed\n")
     refusal = "{not_dropped("ED")}\n{title_prompt}"
-    expect output == play(3, "{five}\n\nAnn\n").replace(title_prompt, "{title_prompt}{refusal}")
+    expect output
+      == play(3, "{boarding(five)}Ann\n").replace(title_prompt, "{title_prompt}{refusal}")
   })
 }
 
@@ -344,20 +345,20 @@ test "with short names, every line fits the page" (ticket: Int) with scenarios {
 
 test "the purse carries over to the next ticket, and exactly 30 is the fare home" with scenarios {
   with_program(() => {
-    output = play(3, "{five}\n\nEd\n{to_the_end}what\nAGAIN\n4 on Ed\n{to_the_end}again\n")
+    output = play(3, "{boarding(five)}Ed\n{to_the_end}what\nAGAIN\n4 on Ed\n{to_the_end}again\n")
     [first, second] = rides_in(output) else panic("not two rides")
     expect after_the_poem(first) == [offer(14), offer(14)]
     expect second.starts_with("4 =") and not second.contains("Who is travelling?")
-    expect read_five(second).bets == ["4 on Ed at 4 to 1 came 1st returns 20"]
+    expect read_ride(second, five).bets == ["4 on Ed at 4 to 1 came 1st returns 20"]
     expect after_the_poem(second) == [farewell(30, 2)]
-    expect page.story(second) == page.story(play(4, "{five}\n\nEd\n"))
+    expect page.story(second) == page.story(play(4, "{boarding(five)}Ed\n"))
   })
 }
 
 test "29 is short of the fare, and 1 is enough for another ride" with scenarios {
   with_program(() => {
     (bets, left) = each(("5 on Ed\nAnn", 29), ("9 on Ann", 1))
-    expect after_the_poem(play(3, "{five}\n\n{bets}\n")) == [offer(left), farewell(left, 1)]
+    expect after_the_poem(play(3, "{boarding(five)}{bets}\n")) == [offer(left), farewell(left, 1)]
   })
 }
 
@@ -376,7 +377,7 @@ test "strangers ride again, and after the largest ticket comes 0" with scenarios
 
 test "quit leaves from the offer of another ride, and from that ride" with scenarios {
   with_program(() => {
-    answers = "{five}\n\nEd\n{to_the_end}{each("", "what\n", "again\n", "again\nAnn\nBo\n")}"
+    answers = "{boarding(five)}Ed\n{to_the_end}{each("", "what\n", "again\n", "again\nAnn\nBo\n")}"
     output = play(3, "{answers}QUIT\nagain\n")
     before = output.strip_suffix(answer_to_quit) else panic("stuck")
     expect play(3, answers).starts_with(before) and before.count("\n== STOP") == 3
@@ -491,26 +492,26 @@ test "a day of any bets goes as the model says, and they change nothing in the s
   plan: Plan,
 ) with scenarios {
   names = List.filled_by(size, seat => Text(["Ann", "Bo", "Cy", "Di", "Ed", "Flo", "Gus"][seat]))
-  boarding = "{names.join(", ")}\n\n"
   with_program(() => {
     var models = List<ModelRide>(), left = 10
     for at, wagers in plan {
       if left == 0 or left >= 30 { break }
-      tipped = play(Int(first_ticket) + at, boarding)
+      tipped = play(Int(first_ticket) + at, boarding(names))
       tip = names.find(names_settled(tipped)[0]) else panic("the tip isn't aboard")
-      model = model_ride(page.read_ride(tipped, names, tip), wagers, left)
+      model = model_ride(read_ride(tipped, names, tip), wagers, left)
       left = model.left
       models.push(model)
     }
 
-    rides =
-      rides_in(play(first_ticket, boarding + models.map(each => each.typed).join("\nagain\n")))
+    rides = rides_in(
+      play(first_ticket, boarding(names) + models.map(each => each.typed).join("\nagain\n"))
+    )
     expect rides.size == models.size
     for at, model in models {
       (ticket, first) = (Int(first_ticket) + at, model.bets[0].seat)
       expect rides[at].starts_with("{ticket} =")
-      expect_as_modelled(page.read_ride(rides[at], names, first), model)
-      expect page.story(rides[at]) == page.story(play(ticket, boarding + names[first]))
+      expect_as_modelled(read_ride(rides[at], names, first), model)
+      expect page.story(rides[at]) == page.story(play(ticket, boarding(names) + names[first]))
 
       var closing = List<Text>()
       if 0 < model.left < 30 { closing.push(offer(model.left)) }
@@ -523,12 +524,12 @@ test "a day of any bets goes as the model says, and they change nothing in the s
 // These tests are about the poem's title.
 
 // Rides to the top of ticket 3 with a bet on Ed, and then types these lines.
-fn suggest(lines: Str) -> Text { play(3, "{five}\n\nEd\n{to_the_top}{lines}") }
+fn suggest(lines: Str) -> Text { play(3, "{boarding(five)}Ed\n{to_the_top}{lines}") }
 
 test "a blank line, or the end of the input, leaves the title to her" with scenarios {
   with_program(() => {
-    output = play(3, "{five}\n\nEd\n")
-    expect read_five(output).title() == "THE GOOSE AND THE KING"
+    output = play(3, "{boarding(five)}Ed\n")
+    expect read_ride(output, five).title() == "THE GOOSE AND THE KING"
     expect output.count(title_prompt) == 1 and suggest(each("\n", " \t\n")) == output
   })
 }
@@ -541,7 +542,7 @@ test "my title takes the place of hers, and nothing else changes" with scenarios
   )
   with_program(() => {
     output = suggest("{typed}\n")
-    ride = read_five(output)
+    ride = read_ride(output, five)
     expect ride.title() == printed
       and output == suggest("").replace("THE GOOSE AND THE KING", printed)
     expect ride.stanzas().starts_with("This is the cheese.")
@@ -554,14 +555,15 @@ test "a title of five words is refused, and I may try again" with scenarios {
   with_program(() => {
     output = suggest("the sticky naughty mucky canoe\nsix hundred non-compliant cows\n")
     expect before_the_poem(output) == [too_long] and output.count(title_prompt) == 2
-    expect read_five(output).title() == "SIX HUNDRED NON-COMPLIANT COWS"
+    expect read_ride(output, five).title() == "SIX HUNDRED NON-COMPLIANT COWS"
   })
 }
 
 test "marks alone are refused, and she can still have her own title" with scenarios {
   with_program(() => {
     output = suggest(each("?!\n\n", "?!"))
-    expect before_the_poem(output) == [no_words] and read_five(output) == read_five(suggest(""))
+    expect before_the_poem(output) == [no_words]
+      and read_ride(output, five) == read_ride(suggest(""), five)
   })
 }
 
@@ -577,14 +579,15 @@ test "a title can't have a word that wasn't dropped, or that the stanzas need" w
       used_up("COUNCIL"),
       not_dropped("AGAIN"),
     ]
-    expect read_five(output).title() == "COUNCIL"
+    expect read_ride(output, five).title() == "COUNCIL"
   })
 }
 
 test "a title is for one ride, and the next asks afresh" with scenarios {
   with_program(() => {
     [first, second] = rides_in(suggest("cheese\nagain\nEd\n")) else panic("not two rides")
-    expect read_five(first).title() == "CHEESE" and read_five(second).title() == "TO THE CACTUS"
+    expect read_ride(first, five).title() == "CHEESE"
+      and read_ride(second, five).title() == "TO THE CACTUS"
     expect second.count(title_prompt) == 1 and second == rides_in(suggest("\nagain\nEd\n"))[1]
     expect after_the_poem(second) == [offer(18), farewell(18, 2)]
   })
@@ -592,7 +595,8 @@ test "a title is for one ride, and the next asks afresh" with scenarios {
 
 test "a title keeps its apostrophe, and loses its full stop" with scenarios {
   with_program(() => {
-    ride = read_five(play(12, "{five}\n\nBo\n{to_the_top}The Almighty's tinned peaches.\n"))
+    ride =
+      read_ride(play(12, "{boarding(five)}Bo\n{to_the_top}The Almighty's tinned peaches.\n"), five)
     expect ride.title() == "THE ALMIGHTY'S TINNED PEACHES"
     expect ride.stanzas().starts_with("In the land of my Minister")
   })
@@ -601,9 +605,9 @@ test "a title keeps its apostrophe, and loses its full stop" with scenarios {
 test "a title's curly apostrophe is counted and printed as a straight one" with scenarios {
   with_program(() => {
     titles = "Almighty's Almighty’s\nThe Almighty’s tinned peaches.\n"
-    output = play(12, "{five}\n\nBo\n{to_the_top}{titles}")
+    output = play(12, "{boarding(five)}Bo\n{to_the_top}{titles}")
     expect before_the_poem(output) == [used_up("ALMIGHTY'S")]
-    expect read_five(output).title() == "THE ALMIGHTY'S TINNED PEACHES"
+    expect read_ride(output, five).title() == "THE ALMIGHTY'S TINNED PEACHES"
   })
 }
 
@@ -619,7 +623,7 @@ test "a dropped name goes into a title in any case, with or without its marks" w
   )
   with_program(() => {
     output = play(3, "Ann, {name}, Cy, Di, Ed\n\nEd\n{to_the_top}{typed}\n")
-    expect before_the_poem(output) == [] and read_five(output).title() == printed
+    expect before_the_poem(output) == [] and read_ride(output, five).title() == printed
   })
 }
 
@@ -715,7 +719,7 @@ test "O’Brien and O'Brien are one passenger, who is printed as he boarded" wit
     expect at_the_doors(output) == [already_aboard("O'Brien"), aboard(3)]
     expect names_on_card(output) == ["O’Brien", "Ann", "Bo"]
 
-    ride = page.read_ride(output, names_on_card(output), 0)
+    ride = read_ride(output, names_on_card(output))
     expect ride.pages[0].answers == [placed(1, "O’Brien", 2, 9)] and ride.title() == "O'BRIEN"
   })
 }
@@ -877,7 +881,7 @@ test "unseen marks change nothing, wherever they are in whatever is typed" (
 const spaces: List<Char> = chars_with("White_Space").filter(char => char != '\n')
 
 test "quit leaves at each kind of prompt, with any space beside it" with scenarios {
-  names = each(five, "Ann, quit")
+  names = each("Ann, Bo, Cy, Di, Ed", "Ann, quit")
   answers = each(
     "",
     "{names}\n\n",
@@ -912,7 +916,8 @@ test "whatever parts a name's words is a space at either end of every line" with
 
 test "on the page, each version is the last one with words removed" (ticket: Int, size: CarSize)
     with scenarios {
-  with_ride(ticket, size, 0, ride => {
+  with_program(() => {
+    ride = ride_of(ticket, awkward_names(ticket, size))
     for stop, title in ["GROUND LEVEL", "STOP 1", "STOP 2", "STOP 3", "THE TOP"] {
       expect ride.pages[stop].title.starts_with(title)
       if stop == 0 { continue }
@@ -938,7 +943,7 @@ test "on the page, each word of the poem can be crossed off what went missing" (
   ticket: Int,
   size: CarSize,
 ) with scenarios {
-  with_ride(ticket, size, 0, ride => expect_only_dropped_words(ride))
+  with_program(() => expect_only_dropped_words(ride_of(ticket, awkward_names(ticket, size))))
 }
 
 // Where the player finds a word for a title. One from the top may never have fallen.
@@ -993,10 +998,10 @@ test "on the page, a title is taken just when its words are spare, and changes n
   suggestions: Suggestions,
 ) with scenarios {
   names = awkward_names(ticket, size)
-  (climb, next_ride) = ("{names.join(",")}\n\n1\n{to_the_top}", "again\n2 on 2\n")
+  (climb, next_ride) = ("{boarding(names)}1\n{to_the_top}", "again\n2 on 2\n")
   with_program(() => {
     plain = rides_in(play(ticket, "{climb}\n{next_ride}"))
-    hers = page.read_ride(plain[0], names, 0)
+    hers = read_ride(plain[0], names)
 
     var lines = "", refusals = List<Text>(), taken: Text? = none
     for picks in suggestions {
@@ -1013,7 +1018,7 @@ test "on the page, a title is taken just when its words are spare, and changes n
 
     if taken is none { lines.add("\n") }
     rides = rides_in(play(ticket, "{climb}{lines}{next_ride}"))
-    mine = page.read_ride(rides[0], names, 0)
+    mine = read_ride(rides[0], names)
     expect before_the_poem(rides[0]) == refusals
     expect rides[0].count(title_prompt) == refusals.size + 1
     expect mine.title() == (taken else hers.title()) and mine.stanzas() == hers.stanzas()
@@ -1033,7 +1038,7 @@ test "on the page, a name is the same with either apostrophe, and is printed as 
     output = play(ticket, "{(names + again).join(", ")}\n\n{again.join("\n")}\n")
     expect at_the_doors(output) == again.map(already_aboard) + [aboard(names.size)]
     expect names_on_card(output) == names and names_settled(output) == names
-    expect exchanges.read_turns(page.read_ride(output, names, 0)).size == names.size
+    expect exchanges.read_turns(read_ride(output, names)).size == names.size
   })
 }
 
@@ -1056,10 +1061,10 @@ test "on the page, a title can use a word as often as it's spare, with either ap
     // Ask for it four times over, and then once fewer each time, until it's taken.
     var titles = ""
     for copies in reverse spare..=4 { titles.add(curled("{"{word} ".repeat(copies)}\n", typed)) }
-    output = play(ticket, "{names.join(",")}\n\n1\n{to_the_top}{titles}")
+    output = play(ticket, "{boarding(names)}1\n{to_the_top}{titles}")
     capitals = word.upper_ascii()
     expect before_the_poem(output) == List.filled(4 - spare, used_up(capitals))
-    expect page.read_ride(output, names, 0).title()
+    expect read_ride(output, names).title()
       == if spare == 0 { Text(hers.title()) } else { List.filled(spare, capitals).join(" ") }
   })
 }
@@ -1105,7 +1110,8 @@ test "on the page, each complaint answers the last, and lands where the steward 
   ticket: Int,
   size: CarSize,
 ) with scenarios {
-  with_ride(ticket, size, 0, ride => {
+  with_program(() => {
+    ride = ride_of(ticket, awkward_names(ticket, size))
     ranks = exchanges.authorities()
     turns = exchanges.read_turns(ride)
     for seat, turn in turns {
@@ -1155,7 +1161,8 @@ test "on the page, nobody is called the anything to his face, and only printed w
 
 test "on the page, the words adrift are the ones that went missing" (ticket: Int, size: CarSize)
     with scenarios {
-  with_ride(ticket, size, 0, ride => {
+  with_program(() => {
+    ride = ride_of(ticket, awkward_names(ticket, size))
     for stop in 1..=4 {
       ride.expect_number_adrift(stop)
 
@@ -1171,7 +1178,8 @@ test "on the page, the standings count the words, give the odds and mark the bet
   size: CarSize,
   pick: u8,
 ) with scenarios {
-  with_ride(ticket, size, pick, ride => {
+  with_program(() => {
+    ride = ride_of(ticket, awkward_names(ticket, size), pick)
     for stop in 1..=4 {
       here = ride.pages[stop]
       counts = here.counts()
@@ -1196,7 +1204,8 @@ test "on the page, the bet is settled at the odds on the card" (
   size: CarSize,
   pick: u8,
 ) with scenarios {
-  with_ride(ticket, size, pick, ride => {
+  with_program(() => {
+    ride = ride_of(ticket, awkward_names(ticket, size), pick)
     ground = ride.pages[0]
     expect ground.rows.size == size
     for seat, count in ground.counts() {
@@ -1215,10 +1224,11 @@ test "on the page, whatever a table calls a runner can be typed to back him" (
   size: CarSize,
   pick: u8,
 ) with scenarios {
-  with_ride(ticket, size, pick, ride => {
+  with_program(() => {
+    ride = ride_of(ticket, awkward_names(ticket, size), pick)
     (card, standing) = (ride.pages[0].rows[ride.backed], ride.row(1, ride.backed))
     bets = [card[0], card[1], standing[1], standing[3]].map(label => "{label}\n1 on {label}\n")
-    output = play(ticket, "{ride.names.join(",")}\n\n{bets.join("")}")
+    output = play(ticket, "{boarding(ride.names)}{bets.join("")}")
     expect names_settled(output) == List.filled(8, ride.names[ride.backed])
   })
 }
@@ -1292,7 +1302,8 @@ fn expect_news_of_bet(edit speech: Text, ride: Ride, stop: Int) {
 
 test "on the page, everything that the steward calls is true" (ticket: Int, size: CarSize, pick: u8)
     with scenarios {
-  with_ride(ticket, size, pick, ride => {
+  with_program(() => {
+    ride = ride_of(ticket, awkward_names(ticket, size), pick)
     for stop in 1..=4 {
       var speech = Text(ride.pages[stop].commentary.trim_prefix("STEWARD: "))
       expect hears(edit speech, "stop {stop}", Choices())
@@ -1311,7 +1322,8 @@ test "on the page, a word that's sighted is in view, and a possession is its own
   ticket: Int,
   size: CarSize,
 ) with scenarios {
-  with_ride(ticket, size, 0, ride => {
+  with_program(() => {
+    ride = ride_of(ticket, awkward_names(ticket, size))
     for here in ride.pages[1..] {
       sighting = here.cabin.cut_text("adrift. ").1 else ""
       expect List.filled_by(size, seat => seat).any(seat => {

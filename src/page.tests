@@ -26,7 +26,7 @@ pub data Ride {
   poem: Text,
 }
 
-pub fn read_ride(output: Str, names: [Text], backed: Size) -> Ride {
+pub fn read_ride(output: Str, names: [Text], backed: Size = 0) -> Ride {
   (climb, some(recital)) = output.cut_text("reads.\n") else panic("there's no poem")
   stops = climb.split_text("\n== ").list()[1..].map(stop => stop.split_text("\n\n").list())
   expect stops.size == 5

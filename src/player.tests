@@ -3,7 +3,7 @@
 import unicode
 import server/scenarios { run_command }
 import ./main
-import ./page { Ride }
+import ./page { Ride, read_ride }
 
 pub fn with_program(scene: fn()) { scenarios.run(main.main, autostart: false, scene) }
 
@@ -13,7 +13,10 @@ pub fn play(ticket: Int, input: Str) -> Text {
   result.stdout
 }
 
-pub const five = "Ann, Bo, Cy, Di, Ed"
+pub const five: List<Text> = ["Ann", "Bo", "Cy", "Di", "Ed"]
+
+// The lines that board these passengers, and close the doors.
+pub fn boarding(names: [Text]) -> Text { "{names.join(", ")}\n\n" }
 
 // The blank lines that go from the ground to the top.
 pub const to_the_top = "\n\n\n\n"
@@ -21,12 +24,11 @@ pub const to_the_top = "\n\n\n\n"
 // The blank lines that go from the ground to the top, and hear the poem.
 pub const to_the_end = "\n\n\n\n\n"
 
-// Rides with a bet on the first of these passengers.
-pub fn ride_of(ticket: Int, names: [Text]) -> Ride {
-  page.read_ride(play(ticket, "{names.join(", ")}\n\n1\n"), names, 0)
+// Rides with one bet, by name, on the passenger that `pick` counts round to.
+pub fn ride_of(ticket: Int, names: [Text], pick: u8 = 0) -> Ride {
+  backed = Int(pick) % names.size
+  read_ride(play(ticket, "{boarding(names)}{names[backed]}\n"), names, backed)
 }
-
-pub fn read_five(output: Str) -> Ride { page.read_ride(output, ["Ann", "Bo", "Cy", "Di", "Ed"], 0) }
 
 pub type CarSize = Int where 2 <= it <= everybody.size
 
@@ -55,15 +57,6 @@ const everybody: List<Text> = [
 pub fn awkward_names(ticket: Int, size: CarSize) -> List<Text> {
   first = ticket.floor_mod(everybody.size)
   List.filled_by(size, at => everybody[(first + at) % everybody.size])
-}
-
-// Rides with `size` passengers, and bets on one by name.
-pub fn with_ride(ticket: Int, size: CarSize, pick: u8, check: fn(Ride)) {
-  names = awkward_names(ticket, size)
-  backed = Int(pick) % size
-  with_program(() => {
-    check(page.read_ride(play(ticket, "{names.join(",")}\n\n{names[backed]}\n"), names, backed))
-  })
 }
 
 // Each bit of `capitals` swaps the case of one letter.
