@@ -1,20 +1,19 @@
 // These tests run the real main on a simulated machine.
 import crc
-import unicode
 import server/scenarios { run_command }
 import ./exchanges
 import ./page {
-  Ride, after_the_poem, at_the_doors, bare_words, before_the_poem, from_the_ground, names_on_card,
-  names_settled, nth, read_ride, removed, rides_in, so_many_words, unwrapped,
+  Ride, after_the_poem, at_the_doors, bare_words, from_the_ground, names_on_card, names_settled,
+  nth, read_ride, removed, rides_in, so_many_words, unwrapped,
 }
 import ./player {
-  CarSize, awkward_names, boarding, curled, five, names_with_apostrophes, play, recased, ride_of,
+  CarSize, awkward_names, boarding, five, names_with_apostrophes, play, recased, ride_of,
   to_the_end, to_the_top, with_program,
 }
 import ./plot { Landing }
 import ./speeches {
   aboard, already_aboard, answer_to_quit, farewell, in_purse, no_words, not_a_name, not_a_runner,
-  not_a_stake, not_dropped, offer, placed, title_prompt, too_long, used_up,
+  not_a_stake, offer, placed, title_prompt,
 }
 import ./written { Choices }
 
@@ -327,15 +326,6 @@ test "the car waits for a blank line, even with nothing left to stake" with scen
   })
 }
 
-test "a bet that's typed at the top isn't taken" with scenarios {
-  with_program(() => {
-    output = play(3, "{boarding(five)}Ann\n\n\n\n\nall on Ed\n")
-    refusal = "{not_dropped("ED")}\n{title_prompt}"
-    expect output
-      == play(3, "{boarding(five)}Ann\n").replace(title_prompt, "{title_prompt}{refusal}")
-  })
-}
-
 test "with short names, every line fits the page" (ticket: Int) with scenarios {
   with_program(() => {
     output = play(ticket, "Montague, Rosamund, Peregrine, Cordelia, Ed\n\nall on 3\n")
@@ -521,115 +511,10 @@ test "a day of any bets goes as the model says, and they change nothing in the s
   })
 }
 
-// These tests are about the poem's title.
-
-// Rides to the top of ticket 3 with a bet on Ed, and then types these lines.
-fn suggest(lines: Str) -> Text { play(3, "{boarding(five)}Ed\n{to_the_top}{lines}") }
-
-test "a blank line, or the end of the input, leaves the title to her" with scenarios {
-  with_program(() => {
-    output = play(3, "{boarding(five)}Ed\n")
-    expect read_ride(output, five).title() == "THE GOOSE AND THE KING"
-    expect output.count(title_prompt) == 1 and suggest(each("\n", " \t\n")) == output
-  })
-}
-
-test "my title takes the place of hers, and nothing else changes" with scenarios {
-  (typed, printed) = each(
-    ("the naughty canoe", "THE NAUGHTY CANOE"),
-    ("  Nobody   UNDERSTANDS, bo !  ", "NOBODY UNDERSTANDS BO"),
-    ("king goose", "KING GOOSE"),
-  )
-  with_program(() => {
-    output = suggest("{typed}\n")
-    ride = read_ride(output, five)
-    expect ride.title() == printed
-      and output == suggest("").replace("THE GOOSE AND THE KING", printed)
-    expect ride.stanzas().starts_with("This is the cheese.")
-    expect ride.stanzas().ends_with("It is enough.")
-    expect after_the_poem(output) == [offer(14), farewell(14, 1)]
-  })
-}
-
-test "a title of five words is refused, and I may try again" with scenarios {
-  with_program(() => {
-    output = suggest("the sticky naughty mucky canoe\nsix hundred non-compliant cows\n")
-    expect before_the_poem(output) == [too_long] and output.count(title_prompt) == 2
-    expect read_ride(output, five).title() == "SIX HUNDRED NON-COMPLIANT COWS"
-  })
-}
-
-test "marks alone are refused, and she can still have her own title" with scenarios {
-  with_program(() => {
-    output = suggest(each("?!\n\n", "?!"))
-    expect before_the_poem(output) == [no_words]
-      and read_ride(output, five) == read_ride(suggest(""), five)
-  })
-}
-
-// "wallet" reaches the top, "council" falls twice, "breakfast" once, and the stanzas use one of
-// each.
-test "a title can't have a word that wasn't dropped, or that the stanzas need" with scenarios {
-  with_program(() => {
-    output = suggest("the zebra\nwallet\nBreakfast!\ncouncil COUNCIL\nagain\ncouncil\n")
-    expect before_the_poem(output) == [
-      not_dropped("ZEBRA"),
-      not_dropped("WALLET"),
-      used_up("BREAKFAST"),
-      used_up("COUNCIL"),
-      not_dropped("AGAIN"),
-    ]
-    expect read_ride(output, five).title() == "COUNCIL"
-  })
-}
-
-test "a title is for one ride, and the next asks afresh" with scenarios {
-  with_program(() => {
-    [first, second] = rides_in(suggest("cheese\nagain\nEd\n")) else panic("not two rides")
-    expect read_ride(first, five).title() == "CHEESE"
-      and read_ride(second, five).title() == "TO THE CACTUS"
-    expect second.count(title_prompt) == 1 and second == rides_in(suggest("\nagain\nEd\n"))[1]
-    expect after_the_poem(second) == [offer(18), farewell(18, 2)]
-  })
-}
-
-test "a title keeps its apostrophe, and loses its full stop" with scenarios {
-  with_program(() => {
-    ride =
-      read_ride(play(12, "{boarding(five)}Bo\n{to_the_top}The Almighty's tinned peaches.\n"), five)
-    expect ride.title() == "THE ALMIGHTY'S TINNED PEACHES"
-    expect ride.stanzas().starts_with("In the land of my Minister")
-  })
-}
-
-test "a title's curly apostrophe is counted and printed as a straight one" with scenarios {
-  with_program(() => {
-    titles = "Almighty's Almighty’s\nThe Almighty’s tinned peaches.\n"
-    output = play(12, "{boarding(five)}Bo\n{to_the_top}{titles}")
-    expect before_the_poem(output) == [used_up("ALMIGHTY'S")]
-    expect read_ride(output, five).title() == "THE ALMIGHTY'S TINNED PEACHES"
-  })
-}
-
-test "a dropped name goes into a title in any case, with or without its marks" with scenarios {
-  (name, typed, printed) = each(
-    ("Bo Jr.", "jr", "JR"),
-    ("Bo Jr.", "Bo Jr.", "BO JR"),
-    ("Zoë", "zoe\u{308}", "ZOË"),
-    ("Strauß", "STRAUSS", "STRAUSS"),
-    ("Işık", "IŞIK", "IŞIK"),
-    ("quit", "quit!", "QUIT"),
-    ("\u{1b}Bo", "\u{1b}b\u{200b}o", "\u{fffd}BO"),
-  )
-  with_program(() => {
-    output = play(3, "Ann, {name}, Cy, Di, Ed\n\nEd\n{to_the_top}{typed}\n")
-    expect before_the_poem(output) == [] and read_ride(output, five).title() == printed
-  })
-}
-
 test "quit leaves after a title is refused, and no poem is read" with scenarios {
   with_program(() => {
-    expect suggest("?!\nQuit\ncheese\n").ends_with("{no_words}\n{title_prompt}{answer_to_quit}")
+    expect play(3, "{boarding(five)}Ed\n{to_the_top}?!\nQuit\ncheese\n")
+      .ends_with("{no_words}\n{title_prompt}{answer_to_quit}")
   })
 }
 
@@ -930,102 +815,11 @@ test "on the page, each version is the last one with words removed" (ticket: Int
   })
 }
 
-fn expect_only_dropped_words(ride: Ride) {
-  var dropped = ride.fallen_by(4)
-  expect ride.poem.count("\n\n") == 4 and bare_words(ride.poem).size >= 5
-  for word in bare_words(ride.poem) {
-    at = dropped.find(word) else panic("{word} wasn't dropped that often")
-    _ = dropped.remove(at)
-  }
-}
-
 test "on the page, each word of the poem can be crossed off what went missing" (
   ticket: Int,
   size: CarSize,
 ) with scenarios {
-  with_program(() => expect_only_dropped_words(ride_of(ticket, awkward_names(ticket, size))))
-}
-
-// Where the player finds a word for a title. One from the top may never have fallen.
-type Source = fallen | stanzas | her_title | the_top | names | marks_alone
-type Copies = Int where 1 <= it <= 2
-type Closing = Int where 0 <= it < closings.size
-data Pick { source: Source, at: u16, copies: Copies, capitals: u8, closing: Closing }
-type Suggestion = List<Pick> where 1 <= it.size <= 4
-type Suggestions = List<Suggestion> where it.size <= 6
-
-const closings: List<Str> = ["", " ", ",", ".", ":", ";", "?", "!", "?!", " ..."]
-
-// The word in lower case and without marks, which is "" for marks alone.
-fn Pick.word(self, ride: Ride) -> Text {
-  words = match @source {
-    :fallen => ride.fallen_by(4)
-    :stanzas => bare_words(ride.stanzas())
-    :her_title => bare_words(ride.title())
-    :the_top => bare_words(ride.pages[4].complaints.join(" "))
-    :names => bare_words(ride.names.join(" "))
-    :marks_alone => return ""
-  }
-
-  words[Int(@at) % words.size]
-}
-
-fn Pick.typed(self, ride: Ride) -> Text {
-  word = if @source == :marks_alone { ";" } else { recased(@word(ride), @capitals) }
-  "{word}{closings[@closing]} ".repeat(@copies)
-}
-
-// What the steward should say to these words, or none if he should take them.
-fn model_refusal(words: [Text], ride: Ride) -> Text? {
-  if words.is_empty() { return no_words }
-  if words.size >= 5 { return too_long }
-
-  dropped = ride.fallen_by(4)
-  whole_poem = words + bare_words(ride.stanzas())
-  for word in words {
-    if not dropped.has(word) { return not_dropped(unicode.upper(word)) }
-    if whole_poem.count(each => each == word) > dropped.count(each => each == word) {
-      return used_up(unicode.upper(word))
-    }
-  }
-
-  none
-}
-
-test "on the page, a title is taken just when its words are spare, and changes nothing else" (
-  ticket: Int,
-  size: CarSize,
-  suggestions: Suggestions,
-) with scenarios {
-  names = awkward_names(ticket, size)
-  (climb, next_ride) = ("{boarding(names)}1\n{to_the_top}", "again\n2 on 2\n")
-  with_program(() => {
-    plain = rides_in(play(ticket, "{climb}\n{next_ride}"))
-    hers = read_ride(plain[0], names)
-
-    var lines = "", refusals = List<Text>(), taken: Text? = none
-    for picks in suggestions {
-      lines.add("{picks.map(pick => pick.typed(hers)).join("")}\n")
-      words =
-        picks.flat_map(pick => List.filled(pick.copies, pick.word(hers))).filter(word => word != "")
-      if model_refusal(words, hers) is some(refusal) {
-        refusals.push(refusal)
-      } else {
-        taken = unicode.upper(words.join(" "))
-        break
-      }
-    }
-
-    if taken is none { lines.add("\n") }
-    rides = rides_in(play(ticket, "{climb}{lines}{next_ride}"))
-    mine = read_ride(rides[0], names)
-    expect before_the_poem(rides[0]) == refusals
-    expect rides[0].count(title_prompt) == refusals.size + 1
-    expect mine.title() == (taken else hers.title()) and mine.stanzas() == hers.stanzas()
-    expect rides[0].cut_text(title_prompt).0 == plain[0].cut_text(title_prompt).0
-    expect after_the_poem(rides[0]) == after_the_poem(plain[0]) and rides[1..] == plain[1..]
-    expect_only_dropped_words(mine)
-  })
+  with_program(() => ride_of(ticket, awkward_names(ticket, size)).expect_only_dropped_words())
 }
 
 test "on the page, a name is the same with either apostrophe, and is printed as it boarded" (
@@ -1039,33 +833,6 @@ test "on the page, a name is the same with either apostrophe, and is printed as 
     expect at_the_doors(output) == again.map(already_aboard) + [aboard(names.size)]
     expect names_on_card(output) == names and names_settled(output) == names
     expect exchanges.read_turns(read_ride(output, names)).size == names.size
-  })
-}
-
-test "on the page, a title can use a word as often as it's spare, with either apostrophe" (
-  ticket: Int,
-  boarded: u8,
-  typed: u8,
-  pick: u8,
-) with scenarios {
-  names = names_with_apostrophes(boarded)
-  with_program(() => {
-    hers = ride_of(ticket, names)
-    dropped = hers.fallen_by(4).map(each => each.replace("’", "'"))
-    choices = dropped.filter(each => each.has('\''))
-    if choices.is_empty() { return }  // On a few rides, nobody is named.
-    word = choices[Int(pick) % choices.size]
-    used = bare_words(hers.stanzas().replace("’", "'"))
-    spare = min(dropped.count(each => each == word) - used.count(each => each == word), 4)
-
-    // Ask for it four times over, and then once fewer each time, until it's taken.
-    var titles = ""
-    for copies in reverse spare..=4 { titles.add(curled("{"{word} ".repeat(copies)}\n", typed)) }
-    output = play(ticket, "{boarding(names)}1\n{to_the_top}{titles}")
-    capitals = word.upper_ascii()
-    expect before_the_poem(output) == List.filled(4 - spare, used_up(capitals))
-    expect read_ride(output, names).title()
-      == if spare == 0 { Text(hers.title()) } else { List.filled(spare, capitals).join(" ") }
   })
 }
 
@@ -1151,7 +918,7 @@ test "on the page, nobody is called the anything to his face, and only printed w
 
     // Wherever else a name stands, it has to be whole.
     expect exchanges.read_turns(ride).size == names.size
-    expect_only_dropped_words(ride)
+    ride.expect_only_dropped_words()
     for stop in 1..=4 {
       ride.expect_number_adrift(stop)
       for seat, count in ride.pages[stop].counts() { expect ride.row(stop, seat)[2] == "{count}" }

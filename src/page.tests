@@ -160,6 +160,16 @@ pub fn Ride.expect_number_adrift(self, stop: Int) {
   expect @pages[stop].cabin.starts_with("{@fallen_by(stop).size} words are adrift. ")
 }
 
+// Crosses each word of the poem off what went missing.
+pub fn Ride.expect_only_dropped_words(self) {
+  var dropped = @fallen_by(4)
+  expect @poem.count("\n\n") == 4 and bare_words(@poem).size >= 5
+  for word in bare_words(@poem) {
+    at = dropped.find(word) else panic("{word} wasn't dropped that often")
+    _ = dropped.remove(at)
+  }
+}
+
 // Who a passenger is said to be on the ground, and who they're speaking to.
 pub data Introduction { voice: Text, possession: Text, addressee: Size }
 
