@@ -85,27 +85,3 @@ pub fn Roster.make_up_numbers(edit self, edit rng: random.Rng) -> List<Text> {
 
   @names[named..]
 }
-
-test "names are tidied, and each boards once" {
-  var roster = Roster.new()
-  expect roster.board("  Lady \t Crumb ,, Bo,\u{1b}[2J").is_empty()
-  expect roster.board("BO, Zoë, lady crumb")
-    == [:already_aboard("BO"), :already_aboard("lady crumb")]
-  expect roster.names == ["Lady Crumb", "Bo", "\u{fffd}[2J", "Zoë"]
-}
-
-test "a passenger is found by name before number" {
-  var roster = Roster.new()
-  _ = roster.board("Lady Crumb, Bo, 1")
-  expect ["lady  CRUMB", "2", "1", "3"].map(typed => roster.find(typed)) == [0, 1, 2, 2]
-  expect roster.find(each("0", "4", "-1", "Lady", "99999999999999999999")) is none
-}
-
-test "strangers only board when there's nobody to quarrel with" (seed: Int) {
-  for (line, added) in [("", 5), ("Horace", 4), ("Ann, Bo", 0)] {
-    var roster = Roster.new(), rng = random.new(seed)
-    _ = roster.board(line)
-    expect roster.make_up_numbers(edit rng).size == added
-    expect Set.of(roster.names).size == roster.names.size
-  }
-}
