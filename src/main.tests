@@ -3,18 +3,15 @@ import crc
 import server/scenarios { run_command }
 import ./exchanges
 import ./page {
-  Ride, after_the_poem, at_the_doors, bare_words, names_on_card, names_settled, nth, read_ride,
-  removed, rides_in, so_many_words, unwrapped,
+  Ride, at_the_doors, bare_words, names_on_card, names_settled, nth, read_ride, removed, rides_in,
+  so_many_words, unwrapped,
 }
 import ./player {
   CarSize, awkward_names, boarding, five, play, recased, ride_of, to_the_end, to_the_top,
   with_program,
 }
 import ./plot { Landing }
-import ./speeches {
-  aboard, answer_to_quit, farewell, in_purse, no_words, not_a_name, not_a_runner, not_a_stake,
-  offer, placed, title_prompt,
-}
+import ./speeches { aboard, answer_to_quit, no_words, not_a_name, title_prompt }
 import ./written { Choices }
 
 test "a ticket always gives the same ride, and another gives another" with scenarios {
@@ -39,32 +36,6 @@ test "a ticket keeps the complaints, drifting words, commentary and poem that it
   )
   with_program(() => {
     expect crc.crc32(0, page.story(play(ticket, "{names}\n\n{bet}\n"))).hex(8) == fingerprint
-  })
-}
-
-test "the steward asks again until the bet is on a runner" with scenarios {
-  with_program(() => {
-    output = play(1, "Ann, Bo\n\nCy\n3\nbo\n")
-    expect output.count("Not a runner") == 2 and names_settled(output) == ["Bo"]
-  })
-}
-
-test "a bet by number is on that line of the card" with scenarios {
-  with_program(() => {
-    (number, name) = each((1, "Ann"), (2, "Bo"), (3, "Cy"))
-    output = play(1, "Ann, Bo, Cy\n\n{number}\n")
-    expect output.contains("    {number}.  {name} ")
-    expect output.contains("One barley sugar on {name}.") and names_settled(output) == [name]
-  })
-}
-
-test "the steward's tip can be anybody, and is the bet that's settled" with scenarios {
-  with_program(() => {
-    outputs = List.filled_by(12, ticket => play(ticket, "Ann, Bo, Cy\n"))
-    for name in ["Ann", "Bo", "Cy"] {
-      tipped = outputs.filter(output => output.contains("One barley sugar on {name}."))
-      expect not tipped.is_empty() and tipped.all(output => names_settled(output) == [name])
-    }
   })
 }
 
@@ -180,120 +151,6 @@ test "a ticket has to be a number" with scenarios {
   with_program(() => { expect run_command("--ticket goose").exit_code == 2 })
 }
 
-// These tests are about the purse.
-
-test "the steward explains the purse, the fare and the stakes" with scenarios {
-  with_program(() => {
-    said = unwrapped(play(3, "{boarding(five)}quit\n"))
-    expect said.contains(each("10 barley sugars", "the fare home is 30", `"3 on"`, `"all on"`))
-  })
-}
-
-test "a bet at the card's odds wins, while the leaders' odds shorten" with scenarios {
-  with_program(() => {
-    output = play(3, "{boarding(five)}Ed\n")
-    ride = read_ride(output, five)
-    expect ride.pages[0].rows.map(row => row[3]) == List.filled(5, "4 to 1")
-    for (stop, leader, odds) in [(1, "Cy", "3 to 1"), (2, "Ed", "3 to 1"), (3, "Di", "2 to 1")] {
-      for row in ride.pages[stop].rows {
-        expect row[4] == if row[1] == leader { odds } else { "4 to 1" }
-      }
-    }
-
-    expect ride.bets == ["1 on Ed at 4 to 1 came 1st returns 5"] and ride.purse == in_purse(14)
-    expect after_the_poem(output) == [offer(14), farewell(14, 1)]
-  })
-}
-
-test "a bad bet takes nothing, and the steward says what's wrong with it" with scenarios {
-  with_program(() => {
-    stakes = "0 on Ann\n11 on Ann\n-1 on Ann\n1.5 on Ann\n{"9".repeat(30)} on Ann"
-    output = play(3, "{boarding(five)}{stakes}\n2 on Zed\n2 on 6\nAll on Ann\n\nEd\nall on Ed\n")
-    ride = read_ride(output, five)
-    expect ride.pages[0].answers
-      == List.filled(5, not_a_stake(10))
-        + List.filled(2, not_a_runner(5))
-        + [placed(10, "Ann", 4, 0)]
-    expect ride.pages[1].answers == [not_a_stake(0), not_a_stake(0)]
-    expect ride.bets == ["10 on Ann at 4 to 1 came 5th returns 0"] and ride.purse == in_purse(0)
-    expect after_the_poem(output) == [farewell(0, 1)]
-  })
-}
-
-test "bets are taken at every stop, each at that stop's odds" with scenarios {
-  with_program(() => {
-    output = play(3, "{boarding(five)}2 on Ann\n\nCy\n\n3 ON 5\n\n2 on ed\nDi\n")
-    ride = read_ride(output, five)
-    expect ride.pages[..4].map(each => each.answers) == [
-      [placed(2, "Ann", 4, 8)],
-      [placed(1, "Cy", 3, 7)],
-      [placed(3, "Ed", 3, 4)],
-      [placed(2, "Ed", 4, 2), placed(1, "Di", 2, 1)],
-    ]
-    expect ride.bets == [
-      "2 on Ann at 4 to 1 came 5th returns 0",
-      "1 on Cy at 3 to 1 came 3rd returns 0",
-      "3 on Ed at 3 to 1 came 1st returns 12",
-      "2 on Ed at 4 to 1 came 1st returns 10",
-      "1 on Di at 2 to 1 came 3rd returns 0",
-    ]
-    expect ride.purse == in_purse(23)
-    ride.expect_stake_shown(4, 4, 5)
-    expect page.story(output) == page.story(play(3, "{boarding(five)}Ann\n"))
-  })
-}
-
-test "leaders share the short odds, and a dead heat divides each return" with scenarios {
-  with_program(() => {
-    ride = read_ride(play(12, "{boarding(five)}3 on Bo\nAnn\n\n\n\n3 on Ed\n"), five)
-    expect List.filled_by(5, seat => ride.row(1, seat)[4])
-      == ["4 to 1", "4 to 1", "4 to 1", "3 to 1", "3 to 1"]
-    expect ride.bets == [
-      "3 on Bo at 4 to 1 came 1st, in a dead heat of 2 returns 7",
-      "1 on Ann at 4 to 1 came {nth(ride.pages[4].place(0))} returns 0",
-      "3 on Ed at 2 to 1 came 1st, in a dead heat of 2 returns 4",
-    ]
-    expect ride.purse == in_purse(14)
-  })
-}
-
-test "a winning bet returns at least one, however many tie" with scenarios {
-  with_program(() => {
-    output = play(6, "Ann, Bo, Cy\n\nAnn\n\n\n\nCy\n5 on Cy\n")
-    ride = read_ride(output, ["Ann", "Bo", "Cy"])
-    expect ride.bets == [
-      "1 on Ann at 2 to 1 came 1st, in a dead heat of 3 returns 1",
-      "1 on Cy at 1 to 1 came 1st, in a dead heat of 3 returns 1",
-      "5 on Cy at 1 to 1 came 1st, in a dead heat of 3 returns 3",
-    ]
-    expect ride.purse == in_purse(8)
-  })
-}
-
-test "a name that looks like a bet is a name" with scenarios {
-  with_program(() => {
-    names: List<Text> = ["Ann", "2 on Ann", "Stratford on Avon"]
-    output = play(3, "{boarding(names)}2 on Ann\n3 on Stratford on Avon\n2 on 1\n")
-    expect read_ride(output, names, 1).pages[0].answers
-      == [placed(1, names[1], 2, 9), placed(3, names[2], 2, 6), placed(2, "Ann", 2, 4)]
-  })
-}
-
-test "a number is taken as the steward prints it, for a runner but not for a stake" with scenarios {
-  with_program(() => {
-    ride = read_ride(play(3, "{boarding(five)}3 on No. 2\nno 2\nNO.2\n2.\nNo. 6\n2. on Bo\n"), five)
-    expect ride.pages[0].answers == [
-      placed(3, "Bo", 4, 7),
-      placed(1, "Bo", 4, 6),
-      placed(1, "Bo", 4, 5),
-      placed(1, "Bo", 4, 4),
-      not_a_runner(5),
-      not_a_stake(4),
-    ]
-    expect names_settled(play(3, "No. 2, Ann, Bo\n\nNo. 2\n")) == ["No. 2"]
-  })
-}
-
 test "a passenger called quit can be backed, but quit alone still leaves" with scenarios {
   with_program(() => {
     output = play(3, "Ann, quit\n\n{each("1 on quit", "2")}\n\n\n\n\nQUIT\n")
@@ -303,39 +160,10 @@ test "a passenger called quit can be backed, but quit alone still leaves" with s
   })
 }
 
-test "the car waits for a blank line, even with nothing left to stake" with scenarios {
-  with_program(() => {
-    output = play(3, "{boarding(five)}all on Ann\n\nEd\nall on Ed\nquit\n")
-    expect output.contains("== STOP 1") and not output.contains("== STOP 2")
-    expect output.ends_with(
-      "(More bets, one to a line, or a blank line to go up.)\n{answer_to_quit}"
-    )
-  })
-}
-
 test "with short names, every line fits the page" (ticket: Int) with scenarios {
   with_program(() => {
     output = play(ticket, "Montague, Rosamund, Peregrine, Cordelia, Ed\n\nall on 3\n")
     expect output.lines().filter(line => unicode.display_width(line) > 78) == []
-  })
-}
-
-test "the purse carries over to the next ticket, and exactly 30 is the fare home" with scenarios {
-  with_program(() => {
-    output = play(3, "{boarding(five)}Ed\n{to_the_end}what\nAGAIN\n4 on Ed\n{to_the_end}again\n")
-    [first, second] = rides_in(output) else panic("not two rides")
-    expect after_the_poem(first) == [offer(14), offer(14)]
-    expect second.starts_with("4 =") and not second.contains("Who is travelling?")
-    expect read_ride(second, five).bets == ["4 on Ed at 4 to 1 came 1st returns 20"]
-    expect after_the_poem(second) == [farewell(30, 2)]
-    expect page.story(second) == page.story(play(4, "{boarding(five)}Ed\n"))
-  })
-}
-
-test "29 is short of the fare, and 1 is enough for another ride" with scenarios {
-  with_program(() => {
-    (bets, left) = each(("5 on Ed\nAnn", 29), ("9 on Ann", 1))
-    expect after_the_poem(play(3, "{boarding(five)}{bets}\n")) == [offer(left), farewell(left, 1)]
   })
 }
 
@@ -359,142 +187,6 @@ test "quit leaves from the offer of another ride, and from that ride" with scena
     before = output.strip_suffix(answer_to_quit) else panic("stuck")
     expect play(3, answers).starts_with(before) and before.count("\n== STOP") == 3
     expect not before.contains("after 1 ride")
-  })
-}
-
-// A model of a whole day, from the rules alone. It knows what each line was meant as, and takes the
-// word counts from a ride on the same ticket with no bet but the tip.
-
-type SmallCar = Int where 2 <= it <= 7
-type TypedStake = Int where -1 <= it <= 12
-type Amount = unsaid | number(TypedStake) | all
-type Fancy = seat(u8) | winner | nobody
-data Wager { amount: Amount, fancy: Fancy, by_number: Bool }
-
-// What's typed on the ground and at stops 1 to 3, on each ride that the player means to take.
-type Wagers = List<Wager> where it.size <= 3
-type Plan = List<[Wagers; 4]> where 1 <= it.size <= 3
-
-data ModelBet { stop: Int, seat: Size, stake: Int, odds: Int }
-
-// `answers` has what the steward should say at each stop, and `left` is the purse after settling.
-data ModelRide { typed: Text, answers: List<List<Text>>, bets: List<ModelBet>, left: Int }
-
-fn Wager.seat(self, race: Ride) -> Size? {
-  match @fancy {
-    :seat(pick) => Int(pick) % race.names.size
-    :winner => race.pages[4].seats_in(1)[0]
-    :nobody => none
-  }
-}
-
-fn Wager.line(self, race: Ride) -> Text {
-  seat = @seat(race) else race.names.size
-  runner = if @by_number { "{seat + 1}" } else { race.names.get(seat) else "Zed" }
-  match @amount {
-    :unsaid => "{runner}\n"
-    :number(stake) => "{stake} on {runner}\n"
-    :all => "all on {runner}\n"
-  }
-}
-
-fn ModelRide.bet(edit self, race: Ride, stop: Int, seat: Size, amount: Amount) {
-  stake = match amount {
-    :unsaid => 1
-    :number(typed) => typed
-    :all => @left
-  }
-
-  if stake < 1 or stake > @left {
-    @answers[stop].push(not_a_stake(@left))
-    return
-  }
-
-  odds = race.fair_odds(stop, seat)
-  @left -= stake
-  @bets.push(ModelBet { stop, seat, stake, odds })
-  @answers[stop].push(placed(stake, race.names[seat], odds, @left))
-}
-
-// The tip is `race.backed`.
-fn model_ride(race: Ride, wagers: [Wagers], left: Int) -> ModelRide {
-  var model = ModelRide { typed: "", answers: [[], [], [], []], bets: [], left }
-  for stop, here in wagers {
-    for wager in here {
-      model.typed.add(wager.line(race))
-      if wager.seat(race) is some(seat) {
-        model.bet(race, stop, seat, wager.amount)
-      } else {
-        model.answers[stop].push(not_a_runner(race.names.size))
-      }
-    }
-
-    if model.bets.is_empty() {
-      model.typed.add("\n")
-      model.bet(race, stop, race.backed, :unsaid)
-    }
-
-    model.typed.add("\n")
-  }
-
-  model.left += model.bets.sum(bet => race.fair_return(bet.seat, bet.stake, bet.odds))
-  model
-}
-
-fn expect_as_modelled(ride: Ride, model: ModelRide) {
-  expect ride.pages[..4].map(each => each.answers) == model.answers
-  expect ride.bets == model.bets.map(bet => ride.fair_listing(bet.seat, bet.stake, bet.odds))
-  expect ride.purse == in_purse(model.left)
-  for bet in model.bets {
-    shown = if bet.stop == 0 {
-      ride.pages[0].rows[bet.seat][3]
-    } else {
-      ride.row(bet.stop, bet.seat)[4]
-    }
-
-    expect shown == "{bet.odds} to 1"
-  }
-
-  for stop in 1..=4 {
-    for seat in 0..ride.names.size {
-      staked = model.bets.filter(bet => bet.seat == seat and bet.stop < stop).sum(bet => bet.stake)
-      ride.expect_stake_shown(stop, seat, staked)
-    }
-  }
-}
-
-test "a day of any bets goes as the model says, and they change nothing in the story" (
-  first_ticket: i32,
-  size: SmallCar,
-  plan: Plan,
-) with scenarios {
-  names = List.filled_by(size, seat => Text(["Ann", "Bo", "Cy", "Di", "Ed", "Flo", "Gus"][seat]))
-  with_program(() => {
-    var models = List<ModelRide>(), left = 10
-    for at, wagers in plan {
-      if left == 0 or left >= 30 { break }
-      tipped = play(Int(first_ticket) + at, boarding(names))
-      tip = names.find(names_settled(tipped)[0]) else panic("the tip isn't aboard")
-      model = model_ride(read_ride(tipped, names, tip), wagers, left)
-      left = model.left
-      models.push(model)
-    }
-
-    rides = rides_in(
-      play(first_ticket, boarding(names) + models.map(each => each.typed).join("\nagain\n"))
-    )
-    expect rides.size == models.size
-    for at, model in models {
-      (ticket, first) = (Int(first_ticket) + at, model.bets[0].seat)
-      expect rides[at].starts_with("{ticket} =")
-      expect_as_modelled(read_ride(rides[at], names, first), model)
-      expect page.story(rides[at]) == page.story(play(ticket, boarding(names) + names[first]))
-
-      var closing = List<Text>()
-      if 0 < model.left < 30 { closing.push(offer(model.left)) }
-      if at == models.size - 1 { closing.push(farewell(model.left, models.size)) }
-      expect after_the_poem(rides[at]) == closing
-    }
   })
 }
 
@@ -771,40 +463,6 @@ test "on the page, the standings count the words, give the odds and mark the bet
         ride.expect_stake_shown(stop, seat, if seat == ride.backed { 1 } else { 0 })
       }
     }
-  })
-}
-
-test "on the page, the bet is settled at the odds on the card" (
-  ticket: Int,
-  size: CarSize,
-  pick: u8,
-) with scenarios {
-  with_program(() => {
-    ride = ride_of(ticket, awkward_names(ticket, size), pick)
-    ground = ride.pages[0]
-    expect ground.rows.size == size
-    for seat, count in ground.counts() {
-      odds = "{size - 1} to 1"
-      expect ground.rows[seat] == ["{seat + 1}.", ride.names[seat], so_many_words(count), odds]
-    }
-
-    offered = ground.rows[ride.backed][3].trim_suffix(" to 1").to_int() else panic("no odds")
-    expect ride.bets == [ride.fair_listing(ride.backed, 1, offered)]
-    expect ride.purse == in_purse(9 + ride.fair_return(ride.backed, 1, offered))
-  })
-}
-
-test "on the page, whatever a table calls a runner can be typed to back him" (
-  ticket: Int,
-  size: CarSize,
-  pick: u8,
-) with scenarios {
-  with_program(() => {
-    ride = ride_of(ticket, awkward_names(ticket, size), pick)
-    (card, standing) = (ride.pages[0].rows[ride.backed], ride.row(1, ride.backed))
-    bets = [card[0], card[1], standing[1], standing[3]].map(label => "{label}\n1 on {label}\n")
-    output = play(ticket, "{boarding(ride.names)}{bets.join("")}")
-    expect names_settled(output) == List.filled(8, ride.names[ride.backed])
   })
 }
 

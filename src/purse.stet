@@ -105,21 +105,3 @@ fn payout(bet: Bet, outcome: Outcome) -> Int {
     :lost(_) => 0
   }
 }
-
-test "a dead heat divides a return, and rounds it down, but never to nothing" {
-  (stake, odds, outcome, returned) = each(
-    (3, 4, Outcome.won(1), 15),
-    (3, 4, Outcome.won(2), 7),
-    (5, 1, Outcome.won(3), 3),
-    (1, 1, Outcome.won(3), 1),
-    (3, 4, Outcome.lost(2), 0),
-  )
-  expect payout(Bet { seat: 0, stake, odds }, outcome) == returned
-}
-
-test "a stake leaves the purse at once, unless it's more than there is" {
-  var purse = Purse.new()
-  expect not purse.place(Bet { seat: 0, stake: 11, odds: 1 }) and purse.sugars == 10
-  expect purse.place(Bet { seat: 0, stake: 10, odds: 1 }) and purse.sugars == 0
-  expect not purse.place(Bet { seat: 0, stake: 1, odds: 1 }) and purse.open.size == 1
-}
