@@ -50,6 +50,7 @@ const everybody: List<Text> = [
   "Yahoo!",
   "李 白",
   "Cy & Di",
+  "Stratford on Avon",
   "The Right Honourable Sir Peregrine Fitzroy of the Isles",
 ]
 

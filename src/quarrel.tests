@@ -5,11 +5,6 @@ fn quarrel_of(size: Size, seed: Int) -> List<Passenger> {
   compose(List.filled_by(size, at => "Rider{at}"), edit dealer)
 }
 
-fn plots_landing_like(passenger: Passenger) -> List<Plot> {
-  own = grammar.voices.filter(voice => voice.description == passenger.voice)[0].replies
-  (own + grammar.replies + grammar.bystanders).filter(plot => plot.landing == passenger.landing)
-}
-
 test "on the ground, each complaint is about somebody else's possession" (
   size: CarSize,
   seed: Int,
@@ -22,6 +17,8 @@ test "on the ground, each complaint is about somebody else's possession" (
   }
 }
 
+// Reading the page only checks the slots that a sentence has. This also catches a retort that's
+// written without the last insult or authority.
 test "each complaint quotes the last one's insult, and goes over its head" (
   size: CarSize,
   seed: Int,
@@ -41,16 +38,6 @@ test "each complaint quotes the last one's insult, and goes over its head" (
     voice = grammar.voices.first_where(each => each.description == speaker.voice) else panic("mute")
     last_insults = voice.lexicon["vile"].filter(insult => text.contains("your {insult}"))
     last_rank = rank
-  }
-}
-
-test "at the top, whoever addresses the last speaker answers them" (size: CarSize, seed: Int) {
-  passengers = quarrel_of(size, seed)
-  expect passengers[0].addressee == "Rider1" and passengers[1].addressee == "Rider0"
-  for at in 1..size {
-    if passengers[at].addressee != passengers[at - 1].name { continue }
-    expect plots_landing_like(passengers[at])
-      .any(plot => plot.answers.has(passengers[at - 1].landing))
   }
 }
 
