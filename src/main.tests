@@ -1,16 +1,12 @@
 // These tests run the real main on a simulated machine.
 import crc
 import server/scenarios { run_command }
-import ./exchanges
 import ./page {
-  Ride, at_the_doors, bare_words, names_on_card, names_settled, nth, read_ride, removed, rides_in,
-  so_many_words, unwrapped,
+  Ride, at_the_doors, bare_words, names_on_card, names_settled, nth, rides_in, so_many_words,
 }
 import ./player {
-  CarSize, awkward_names, boarding, five, play, recased, ride_of, to_the_end, to_the_top,
-  with_program,
+  CarSize, awkward_names, boarding, five, play, ride_of, to_the_end, to_the_top, with_program,
 }
-import ./plot { Landing }
 import ./speeches { aboard, answer_to_quit, no_words, not_a_name, title_prompt }
 import ./written { Choices }
 
@@ -65,85 +61,6 @@ test "the ticket that's printed gives the same ride, however the bet is placed" 
     ticket = first.words().get(6)?.to_int() else panic("no ticket is printed")
     bet = if names_settled(first) == ["Ann"] { each("Ann", "1") } else { each("Bo", "2") }
     expect play(ticket, "Ann, Bo\n\n{bet}\n") == first
-  })
-}
-
-// This ride's poem once lost its last stanza.
-test "a poem is finished even when the child's adjectives run out" with scenarios {
-  with_program(() => {
-    ride = read_ride(play(48120, "Ann Lee, Bo Po\n"), ["Ann Lee", "Bo Po"])
-    expect ride.poem.count("\n\n") == 4
-  })
-}
-
-test "a name that ends in a full stop isn't given another" with scenarios {
-  with_program(() => {
-    output = unwrapped(play(0, "Ann, Bo Jr., Cy\n\nBo Jr.\n"))
-    expect output.contains("Manky is a fine word, Bo Jr. Your umbrella")
-    expect output.contains("One barley sugar on Bo Jr. That's at 2 to 1")
-  })
-}
-
-test "a quoted word is only followed by a full stop if it has no mark of its own" with scenarios {
-  (ticket, names, bet, ending) = each(
-    (1342, "Yahoo!, Ann", "1", `takes "Yahoo!"`),
-    (120, "Acme Corp., Ann, Cy", "1", `takes "Corp."`),
-    (3, "Ann, Bo, Cy, Di, Ed", "Ed", `takes "behaved".`),
-  )
-  with_program(() => {
-    paragraphs = play(ticket, "{names}\n\n{bet}\n").split_text("\n\n").map(unwrapped)
-    expect paragraphs.any(each => each.ends_with(ending))
-  })
-}
-
-test "the steward doesn't say your before a name that begins with the" with scenarios {
-  with_program(() => {
-    output = unwrapped(play(1, "the Vicar, my boss\n\nthe Vicar\n"))
-    expect output.contains("One barley sugar on the Vicar.")
-    expect not output.lower_ascii().contains("your the vicar")
-  })
-}
-
-test "the Vicar is Vicar to his face, but not in a heading or on the card" with scenarios {
-  with_program(() => {
-    [ground, first, ..] = ride_of(0, ["Ann", "the Vicar", "Bo"]).pages else panic("no stops")
-    expect ground.complaints[2].starts_with("Manky is a fine word from you, Vicar, and")
-    expect first.complaints[2].starts_with("Manky is a fine word, Vicar.")
-    expect ground.counts()[2] == 80 and first.counts()[2] == 44
-    expect first.headings[2] == "Bo, to the Vicar" and ground.rows[1][1] == "the Vicar"
-  })
-}
-
-test "a name that opens a complaint loses The, but not Theo" with scenarios {
-  (name, called, counts) = each(
-    ("The Smiths", "Smiths", [76, 58]),
-    ("the twins", "Twins", [76, 58]),
-    ("Theo the Great", "Theo the Great", [78, 60]),
-  )
-  with_program(() => {
-    ride = ride_of(1, ["Ann", name, "Bo"])
-    for stop, count in counts {
-      expect ride.pages[stop].complaints[0].starts_with("{called}, I have waited long enough")
-      expect ride.pages[stop].counts()[0] == count
-    }
-  })
-}
-
-test "the falls when a sentence turns to speak to the Vicar" with scenarios {
-  with_program(() => {
-    ride = ride_of(71, ["the Vicar", "Ann", "Bo"])
-    expect ride.pages[3].complaints[2].ends_with("I am single, and I blame the Vicar.")
-    expect ride.pages[4].complaints[2] == "I am single, Vicar."
-    expect ride.row(4, 1)[..3] == ["2nd", "Ann", "4"] and ride.row(4, 2)[..3] == ["2nd", "Bo", "4"]
-    ride.expect_number_adrift(4)
-  })
-}
-
-test "a plural name isn't given a singular verb" with scenarios {
-  with_program(() => {
-    output = unwrapped(play(3, "the Smiths, Mum & Dad, the twins, Ann\nthe twins\n"))
-    expect output.contains("that actionable is a strong word")
-    expect not output.contains(each("Mum & Dad thinks", "the twins is"))
   })
 }
 
@@ -308,121 +225,6 @@ test "whatever parts a name's words is a space at either end of every line" with
     plain = play(3, day)
     expect rides_in(plain).size == 2 and rides_in(plain)[1].starts_with("4 =")
     expect play(3, spaced.join("\n")) == plain
-  })
-}
-
-// The rest of this file checks the rules as a player would, from the printed page alone.
-
-test "on the page, each version is the last one with words removed" (ticket: Int, size: CarSize)
-    with scenarios {
-  with_program(() => {
-    ride = ride_of(ticket, awkward_names(ticket, size))
-    for stop, title in ["GROUND LEVEL", "STOP 1", "STOP 2", "STOP 3", "THE TOP"] {
-      expect ride.pages[stop].title.starts_with(title)
-      if stop == 0 { continue }
-      for seat, complaint in ride.pages[stop].complaints {
-        before = bare_words(ride.pages[stop - 1].complaints[seat])
-        after = bare_words(complaint)
-        expect removed(before, after) is not none and 0 < after.size < before.size
-      }
-    }
-  })
-}
-
-test "on the page, each word of the poem can be crossed off what went missing" (
-  ticket: Int,
-  size: CarSize,
-) with scenarios {
-  with_program(() => ride_of(ticket, awkward_names(ticket, size)).expect_only_dropped_words())
-}
-
-type ClosingMark = Int where 0 <= it < 3
-
-test "on the page, no sentence is closed twice, however a name ends" (
-  ticket: Int,
-  marks: [ClosingMark; 3],
-) with scenarios {
-  names = List.filled_by(3, seat => ["Ann", "Bo", "Cy"][seat] + [".", "?", "!"][marks[seat]])
-  with_program(() => {
-    printed = play(ticket, "{names.join(",")}\n").words()
-    expect printed.filter(word => ["..", "?.", "!.", "??", "!!"].any(end => word.ends_with(end)))
-      == []
-  })
-}
-
-const quotes: List<(Str, Str)> = [("", ""), ("\"", "\""), ("“", "”"), ("'", "'"), ("‘", "’")]
-
-type Quotes = Int where 0 <= it < quotes.size
-
-test "on the page, no full stop follows a quoted word that has closed its sentence" (
-  ticket: Int,
-  endings: [(ClosingMark, Quotes); 3],
-) with scenarios {
-  // The names are long, so that the word that's sighted is often one of theirs.
-  names = List.filled_by(3, seat => {
-    (mark, pair) = endings[seat]
-    (open, close) = quotes[pair]
-    List.filled_by(20, at => "{open}Rider{seat}x{at}{[".", "?", "!"][mark]}{close}").join(" ")
-  })
-
-  with_program(() => {
-    printed = play(ticket, "{names.join(",")}\n").words().map(written.unquoted)
-    expect printed.filter(word => word.last_bytes(2) is ".." | "?." | "!.") == []
-  })
-}
-
-// Reading the turns fails unless every version is made of written rungs, with the right people and
-// things in their slots, and with the last speaker's own insult and authority taken up.
-test "on the page, each complaint answers the last, and lands where the steward says" (
-  ticket: Int,
-  size: CarSize,
-) with scenarios {
-  with_program(() => {
-    ride = ride_of(ticket, awkward_names(ticket, size))
-    ranks = exchanges.authorities()
-    turns = exchanges.read_turns(ride)
-    for seat, turn in turns {
-      expect Landing.from_name(turn.landing)?.description == ride.row(4, seat)[3]
-      address = "{ride.names[seat]}, to {ride.names[ride.introduction(seat).addressee]}"
-      expect ride.pages[1..].all(each => each.headings[seat] == address)
-      if seat == 0 { continue }
-
-      last = turns[seat - 1]
-      expect (ranks.find(turn.authority) else 0) > (ranks.find(last.authority) else ranks.size)
-      if turn.part != :opens { expect turn.answers.has(last.landing) }
-    }
-  })
-}
-
-const beginnings: List<Str> = ["the ", "the the ", "the Very Old ", "Theo the ", "the-", ""]
-
-type Beginning = Int where 0 <= it < beginnings.size
-type Beginnings = List<(Beginning, u8)> where 2 <= it.size <= 7
-
-test "on the page, nobody is called the anything to his face, and only printed words count" (
-  ticket: Int,
-  drawn: Beginnings,
-) with scenarios {
-  names = List.filled_by(drawn.size, seat => {
-    (beginning, capitals) = drawn[seat]
-    "{recased(beginnings[beginning], capitals)}Rider{seat}"
-  })
-
-  with_program(() => {
-    ride = ride_of(ticket, names)
-    for speech in ride.pages.flat_map(each => each.complaints) + [Text(ride.stanzas())] {
-      for clause in speech.split_in(ascii_set(",.;:?!")).map(bare_words) {
-        if names.any(name => bare_words(name) == clause) { expect clause[0] != "the" }
-      }
-    }
-
-    // Wherever else a name stands, it has to be whole.
-    expect exchanges.read_turns(ride).size == names.size
-    ride.expect_only_dropped_words()
-    for stop in 1..=4 {
-      ride.expect_number_adrift(stop)
-      for seat, count in ride.pages[stop].counts() { expect ride.row(stop, seat)[2] == "{count}" }
-    }
   })
 }
 

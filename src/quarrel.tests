@@ -1,4 +1,8 @@
-type CarSize = Int where 2 <= it <= 18
+// The complaints: as they're composed, and then as a player reads them from the page.
+import server/scenarios
+import ./exchanges
+import ./page { bare_words, removed }
+import ./player { CarSize, awkward_names, ride_of, with_program }
 
 fn quarrel_of(size: Size, seed: Int) -> List<Passenger> {
   var dealer = Dealer.new(seed)
@@ -81,4 +85,43 @@ test "a sentence is sometimes held back for a stop" {
   var dealer = Dealer.new(0)
   sentence = Ladder.parse(["I do not care.", "I care."])
   expect Set.of(List.filled_by(50, _ => pace(sentence, edit dealer).rungs)) == Set.of([2, 3])
+}
+
+test "on the page, each version is the last one with words removed" (ticket: Int, size: CarSize)
+    with scenarios {
+  with_program(() => {
+    ride = ride_of(ticket, awkward_names(ticket, size))
+    for stop, title in ["GROUND LEVEL", "STOP 1", "STOP 2", "STOP 3", "THE TOP"] {
+      expect ride.pages[stop].title.starts_with(title)
+      if stop == 0 { continue }
+      for seat, complaint in ride.pages[stop].complaints {
+        before = bare_words(ride.pages[stop - 1].complaints[seat])
+        after = bare_words(complaint)
+        expect removed(before, after) is not none and 0 < after.size < before.size
+      }
+    }
+  })
+}
+
+// Reading the turns fails unless every version is made of written rungs, with the right people and
+// things in their slots, and with the last speaker's own insult and authority taken up.
+test "on the page, each complaint answers the last, and lands where the steward says" (
+  ticket: Int,
+  size: CarSize,
+) with scenarios {
+  with_program(() => {
+    ride = ride_of(ticket, awkward_names(ticket, size))
+    ranks = exchanges.authorities()
+    turns = exchanges.read_turns(ride)
+    for seat, turn in turns {
+      expect Landing.from_name(turn.landing)?.description == ride.row(4, seat)[3]
+      address = "{ride.names[seat]}, to {ride.names[ride.introduction(seat).addressee]}"
+      expect ride.pages[1..].all(each => each.headings[seat] == address)
+      if seat == 0 { continue }
+
+      last = turns[seat - 1]
+      expect (ranks.find(turn.authority) else 0) > (ranks.find(last.authority) else ranks.size)
+      if turn.part != :opens { expect turn.answers.has(last.landing) }
+    }
+  })
 }
