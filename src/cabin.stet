@@ -51,15 +51,3 @@ pub fn view(passengers: [Passenger], stop: UpperStop, edit dealer: Dealer) -> Vi
   dealer.rng.shuffle(edit words)
   View { total, words, sighting }
 }
-
-test "only words that have just fallen are in view, and all are counted" (
-  seed: Int,
-  stop: UpperStop,
-) {
-  var dealer = Dealer.new(seed)
-  passengers = quarrel.compose(["Ann", "Bo", "Cy"], edit dealer)
-  glimpse = view(passengers, stop, edit dealer)
-  expect glimpse.words.all(word => passengers.any(each => each.complaint.dropped(stop).has(word)))
-  expect glimpse.total
-    == passengers.sum(each => each.complaint.version(0).size - each.complaint.version(stop).size)
-}

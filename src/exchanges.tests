@@ -92,6 +92,17 @@ fn choices_for(ride: Ride, seat: Size, earlier: [Turn]) -> Choices {
   choices
 }
 
+// What the steward may say of a passenger.
+pub fn facts_about(ride: Ride, seat: Size) -> Choices {
+  introduction = ride.introduction(seat)
+  var facts = Choices()
+  written.add_phrases(edit facts, ["voices.txt", introduction.voice])
+  facts["who"] = [ride.names[seat]]
+  facts["mine"] = [introduction.possession]
+  facts["landing"] = [ride.row(4, seat)[3]]
+  facts
+}
+
 // In rising order of grandeur.
 pub fn authorities() -> List<Text> {
   var listed = Choices()

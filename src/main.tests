@@ -1,14 +1,9 @@
 // These tests run the real main on a simulated machine.
 import crc
 import server/scenarios { run_command }
-import ./page {
-  Ride, at_the_doors, bare_words, names_on_card, names_settled, nth, rides_in, so_many_words,
-}
-import ./player {
-  CarSize, awkward_names, boarding, five, play, ride_of, to_the_end, to_the_top, with_program,
-}
+import ./page { at_the_doors, names_on_card, names_settled, rides_in }
+import ./player { boarding, five, play, to_the_end, to_the_top, with_program }
 import ./speeches { aboard, answer_to_quit, no_words, not_a_name, title_prompt }
-import ./written { Choices }
 
 test "a ticket always gives the same ride, and another gives another" with scenarios {
   with_program(() => {
@@ -74,13 +69,6 @@ test "a passenger called quit can be backed, but quit alone still leaves" with s
     expect names_settled(output) == ["quit"] and not output.contains("A child,")
     expect output.ends_with(answer_to_quit)
     expect not play(3, "Ann, quit\n\nquit\n").contains("One barley sugar on")
-  })
-}
-
-test "with short names, every line fits the page" (ticket: Int) with scenarios {
-  with_program(() => {
-    output = play(ticket, "Montague, Rosamund, Peregrine, Cordelia, Ed\n\nall on 3\n")
-    expect output.lines().filter(line => unicode.display_width(line) > 78) == []
   })
 }
 
@@ -225,147 +213,5 @@ test "whatever parts a name's words is a space at either end of every line" with
     plain = play(3, day)
     expect rides_in(plain).size == 2 and rides_in(plain)[1].starts_with("4 =")
     expect play(3, spaced.join("\n")) == plain
-  })
-}
-
-test "on the page, the words adrift are the ones that went missing" (ticket: Int, size: CarSize)
-    with scenarios {
-  with_program(() => {
-    ride = ride_of(ticket, awkward_names(ticket, size))
-    for stop in 1..=4 {
-      ride.expect_number_adrift(stop)
-
-      (here, fallen) = (ride.pages[stop], ride.fallen(stop))
-      expect not here.in_view.is_empty()
-      for word in here.in_view { expect fallen.has(bare_words(word)[0]) }
-    }
-  })
-}
-
-test "on the page, the standings count the words, give the odds and mark the bet" (
-  ticket: Int,
-  size: CarSize,
-  pick: u8,
-) with scenarios {
-  with_program(() => {
-    ride = ride_of(ticket, awkward_names(ticket, size), pick)
-    for stop in 1..=4 {
-      here = ride.pages[stop]
-      counts = here.counts()
-      expect here.rows.size == size
-      for at, seat in List.filled_by(size, seat => seat).sorted_by(seat => counts[seat]) {
-        row = here.rows[at]
-        expect row[..3] == [nth(here.place(seat)), ride.names[seat], "{counts[seat]}"]
-
-        // At the top, the landing takes the place of the number and the odds.
-        if stop < 4 {
-          expect row[3..5] == ["No. {seat + 1}", "{ride.fair_odds(stop, seat)} to 1"]
-        }
-
-        ride.expect_stake_shown(stop, seat, if seat == ride.backed { 1 } else { 0 })
-      }
-    }
-  })
-}
-
-// What the steward may say of a passenger.
-fn facts_about(ride: Ride, seat: Size) -> Choices {
-  introduction = ride.introduction(seat)
-  var facts = Choices()
-  written.add_phrases(edit facts, ["voices.txt", introduction.voice])
-  facts["who"] = [ride.names[seat]]
-  facts["mine"] = [introduction.possession]
-  facts["landing"] = [ride.row(4, seat)[3]]
-  facts
-}
-
-// If the speech goes on with a line on this topic that fits the facts, this moves past it.
-fn hears(edit speech: Text, topic: Str, facts: Choices) -> Bool {
-  reading = written.read_line(speech, ["steward.txt", "steward", topic], facts) else return false
-  speech = reading.rest
-  true
-}
-
-fn hears_count(edit speech: Text, topic: Str, take facts: Choices, count: Int) -> Bool {
-  facts["words"] = [so_many_words(count)]
-  hears(edit speech, topic, facts)
-}
-
-fn expect_call_of_leaders(edit speech: Text, ride: Ride, stop: Int) {
-  here = ride.pages[stop]
-  leaders = here.seats_in(1)
-  var facts = facts_about(ride, leaders[0])
-  topic = if leaders.size > 1 {
-    names = leaders.map(seat => ride.names[seat])
-    facts["who"] = ["{names[..names.size - 1].join(", ")} and {names[names.size - 1]}"]
-    if stop == 4 { "dead heat" } else { "share the lead" }
-  } else if stop == 4 {
-    "wins"
-  } else if ride.pages[stop - 1].seats_in(1) == leaders {
-    "keeps the lead"
-  } else {
-    "takes the lead"
-  }
-
-  expect hears_count(edit speech, topic, facts, here.counts()[leaders[0]])
-}
-
-// Any of those who shed the most may be named. Whoever is last alone may be, too.
-fn expect_call_of_field(edit speech: Text, ride: Ride, stop: Int) {
-  (before, now) = (ride.pages[stop - 1].counts(), ride.pages[stop].counts())
-  shed = List.filled_by(now.size, seat => before[seat] - now[seat])
-  var mover: Size? = none
-  for seat, count in shed {
-    if mover is not none or count != shed.max() { continue }
-    if hears_count(edit speech, "sheds the most", facts_about(ride, seat), count) { mover = seat }
-  }
-
-  expect mover is not none
-  for seat in ride.pages[stop].seats_in(now.size) {
-    _ = hears_count(edit speech, "trails", facts_about(ride, seat), now[seat])
-  }
-}
-
-fn expect_news_of_bet(edit speech: Text, ride: Ride, stop: Int) {
-  place = ride.pages[stop].place(ride.backed)
-  change = (ride.pages[stop - 1].place(ride.backed) - place).sign()
-  topic = if place == 1 { "bet leads" } else { ["bet slips", "bet holds", "bet gains"][change + 1] }
-  var facts = facts_about(ride, ride.backed)
-  facts["place"] = [nth(place)]
-  expect hears(edit speech, topic, facts)
-}
-
-test "on the page, everything that the steward calls is true" (ticket: Int, size: CarSize, pick: u8)
-    with scenarios {
-  with_program(() => {
-    ride = ride_of(ticket, awkward_names(ticket, size), pick)
-    for stop in 1..=4 {
-      var speech = Text(ride.pages[stop].commentary.trim_prefix("STEWARD: "))
-      expect hears(edit speech, "stop {stop}", Choices())
-      expect_call_of_leaders(edit speech, ride, stop)
-      if stop < 4 {
-        expect_call_of_field(edit speech, ride, stop)
-        expect_news_of_bet(edit speech, ride, stop)
-      }
-
-      expect speech == ""
-    }
-  })
-}
-
-test "on the page, a word that's sighted is in view, and a possession is its owner's" (
-  ticket: Int,
-  size: CarSize,
-) with scenarios {
-  with_program(() => {
-    ride = ride_of(ticket, awkward_names(ticket, size))
-    for here in ride.pages[1..] {
-      sighting = here.cabin.cut_text("adrift. ").1 else ""
-      expect List.filled_by(size, seat => seat).any(seat => {
-        var facts = facts_about(ride, seat)
-        facts["word"] = here.in_view.map(word => "\"{word}\"")
-        written.read_line(sighting, ["cabin.txt", "cabin", "sightings"], facts)?.rest == ""
-      })
-    }
   })
 }

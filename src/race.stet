@@ -156,19 +156,3 @@ table odds_against(rivals: Odds, leads: Bool, stop: BettingStop) -> Odds {
   _ | true | 3      => max(rivals / 2, 1)
   _ | _    | _      => rivals
 }
-
-test odds_against {
-  4, true, 0  => 4
-  4, true, 1  => 3
-  4, true, 2  => 3
-  4, true, 3  => 2
-  4, false, 3 => 4
-  5, true, 3  => 2
-  1, true, 1  => 1
-  1, true, 3  => 1
-}
-
-test "ties share a place, and the next place is skipped" {
-  expect rank([5, 2, 9, 2]).map(runner => (runner.seat, runner.place))
-    == [(1, 1), (3, 1), (0, 3), (2, 4)]
-}

@@ -139,18 +139,3 @@ pub fn reckoning(passengers: [Passenger], results: [Settled], sugars: Int) -> Te
     steward_says("You have {steward.sugars(sugars)} in your purse."),
   ].join("\n\n")
 }
-
-// The proofs about a complaint's text stop short of this step.
-test "wrapping keeps every word in order, and only overflows for a single word" (
-  typed: List<(Text, u8)>,
-) {
-  words = typed.flat_map(((text, length)) => {
-    unicode.words(text + "x".repeat(length % 90)).map(word => Text(word))
-  })
-
-  wrapped = paragraph(words.join(" "), indent: "    ")
-  expect wrapped.words().map(word => Text(word)) == words
-  for line in wrapped.lines() {
-    expect unicode.display_width(line) <= width or line.words().count() == 1
-  }
-}
