@@ -1,34 +1,27 @@
-// These tests run the real main on a simulated machine.
-import crc
-import server/scenarios { run_command }
+// What holds at every prompt: quit, spaces and unseen marks. Each other subject's tests are in a
+// file of its own, and player.tests has the ways to play a ride.
+import server/scenarios
 import ./page { at_the_doors, names_on_card, names_settled, rides_in }
 import ./player { boarding, five, play, to_the_end, to_the_top, with_program }
 import ./speeches { aboard, answer_to_quit, no_words, not_a_name, title_prompt }
 
-test "a ticket always gives the same ride, and another gives another" with scenarios {
-  with_program(() => {
-    expect play(7, "Ann, Bo\n") == play(7, "Ann, Bo\n")
-    expect play(7, "Ann, Bo\n").lines()[1..] != play(8, "Ann, Bo\n").lines()[1..]
-  })
+fn chars_with(property: Str) -> List<Char> {
+  ranges = unicode.property_ranges(property) else panic("Unicode has no {property}")
+  var chars = List<Char>()
+  for run in ranges.chunks(2) {
+    for code in run[0]..=run[1] { chars.push(Char(u32(code))) }
+  }
+
+  chars
 }
 
-// The fingerprints were taken from the program as it was before there was a purse. Only a change to
-// the writing should alter them.
-test "a ticket keeps the complaints, drifting words, commentary and poem that it had"
-    with scenarios {
-  (ticket, names, bet, fingerprint) = each(
-    (3, "Ann, Bo, Cy, Di, Ed", "Ann", "d59bc17e"),
-    (3, "Ann, Bo, Cy, Di, Ed", "Ed", "13bb4d85"),
-    (4, "Ann, Bo, Cy, Di, Ed", "Ed", "ae47dc06"),
-    (12, "Ann, Bo, Cy, Di, Ed", "Bo", "6848fe96"),
-    (6, "Ann, Bo, Cy", "Ann", "12122050"),
-    (-5, "Ann, Bo", "", "188a817d"),
-    (Int.max_value(), "Ann", "", "644a2760"),
-  )
-  with_program(() => {
-    expect crc.crc32(0, page.story(play(ticket, "{names}\n\n{bet}\n"))).hex(8) == fingerprint
-  })
-}
+// These come from Unicode's own list, and not from the program's.
+const spaces: List<Char> = chars_with("White_Space").filter(char => char != '\n')
+
+// The marks of text direction come from Unicode's own list, and not from the program's.
+const unseen: List<Char> = chars_with("Bidi_Control") + ['\u{200b}', '\u{2060}', '\u{feff}']
+
+// These tests are about quit.
 
 test "the car waits at each stop, and quit leaves it" with scenarios {
   with_program(() => {
@@ -50,38 +43,10 @@ test "quit leaves at any prompt" with scenarios {
   })
 }
 
-test "the ticket that's printed gives the same ride, however the bet is placed" with scenarios {
+test "quit leaves after a title is refused, and no poem is read" with scenarios {
   with_program(() => {
-    first = run_command("", input: "Ann, Bo\n").stdout
-    ticket = first.words().get(6)?.to_int() else panic("no ticket is printed")
-    bet = if names_settled(first) == ["Ann"] { each("Ann", "1") } else { each("Bo", "2") }
-    expect play(ticket, "Ann, Bo\n\n{bet}\n") == first
-  })
-}
-
-test "a ticket has to be a number" with scenarios {
-  with_program(() => { expect run_command("--ticket goose").exit_code == 2 })
-}
-
-test "a passenger called quit can be backed, but quit alone still leaves" with scenarios {
-  with_program(() => {
-    output = play(3, "Ann, quit\n\n{each("1 on quit", "2")}\n\n\n\n\nQUIT\n")
-    expect names_settled(output) == ["quit"] and not output.contains("A child,")
-    expect output.ends_with(answer_to_quit)
-    expect not play(3, "Ann, quit\n\nquit\n").contains("One barley sugar on")
-  })
-}
-
-test "strangers ride again, and after the largest ticket comes 0" with scenarios {
-  with_program(() => {
-    output = play(Int.max_value(), "Ann\n\n\n{to_the_end}again\n")
-    [first, second] = rides_in(output) else panic("not two rides")
-    names = names_on_card(first)
-    expect names.size == 5 and names_on_card(second) == names
-    expect second.starts_with("0 =") and not second.contains("In you get")
-
-    fresh = play(0, names.join(", "))
-    expect names_settled(second) == names_settled(fresh) and page.story(second) == page.story(fresh)
+    expect play(3, "{boarding(five)}Ed\n{to_the_top}?!\nQuit\ncheese\n")
+      .ends_with("{no_words}\n{title_prompt}{answer_to_quit}")
   })
 }
 
@@ -95,12 +60,50 @@ test "quit leaves from the offer of another ride, and from that ride" with scena
   })
 }
 
-test "quit leaves after a title is refused, and no poem is read" with scenarios {
+test "a passenger called quit can be backed, but quit alone still leaves" with scenarios {
   with_program(() => {
-    expect play(3, "{boarding(five)}Ed\n{to_the_top}?!\nQuit\ncheese\n")
-      .ends_with("{no_words}\n{title_prompt}{answer_to_quit}")
+    output = play(3, "Ann, quit\n\n{each("1 on quit", "2")}\n\n\n\n\nQUIT\n")
+    expect names_settled(output) == ["quit"] and not output.contains("A child,")
+    expect output.ends_with(answer_to_quit)
+    expect not play(3, "Ann, quit\n\nquit\n").contains("One barley sugar on")
   })
 }
+
+test "quit leaves at each kind of prompt, with any space beside it" with scenarios {
+  names = each("Ann, Bo, Cy, Di, Ed", "Ann, quit")
+  answers = each(
+    "",
+    "{names}\n\n",
+    "{names}\n\n1\n",
+    "{names}\n\n1\n{to_the_top}",
+    "{names}\n\n1\n{to_the_end}",
+  )
+  with_program(() => {
+    plain = play(3, "{answers}quit\n")
+    expect plain.ends_with(answer_to_quit)
+    for space in spaces {
+      expect play(3, "{answers}quit{space}\n") == plain
+      expect play(3, "{answers}{space}quit\n") == plain
+    }
+  })
+}
+
+// These tests are about spaces.
+
+test "whatever parts a name's words is a space at either end of every line" with scenarios {
+  space = each(spaces)
+
+  // The first ride has a blank line at every prompt, and the second has bets and a title.
+  day = "Ann Lee, Bo\n\n\n{to_the_end}again\n2\n2 on 1\n{to_the_top}your\n\nagain"
+  spaced = day.split('\n').map(line => " {line} ".replace(" ", "{space}"))
+  with_program(() => {
+    plain = play(3, day)
+    expect rides_in(plain).size == 2 and rides_in(plain)[1].starts_with("4 =")
+    expect play(3, spaced.join("\n")) == plain
+  })
+}
+
+// These tests are about characters that can't be seen.
 
 test "pasted names board as they look, and can be backed" with scenarios {
   with_program(() => {
@@ -123,19 +126,6 @@ test "a joiner is kept, and an escape is replaced" with scenarios {
     expect names_on_card(play(3, "👩\u{200d}🚀, \u{1b}Bo\n\n")) == ["👩\u{200d}🚀", "\u{fffd}Bo"]
   })
 }
-
-fn chars_with(property: Str) -> List<Char> {
-  ranges = unicode.property_ranges(property) else panic("Unicode has no {property}")
-  var chars = List<Char>()
-  for run in ranges.chunks(2) {
-    for code in run[0]..=run[1] { chars.push(Char(u32(code))) }
-  }
-
-  chars
-}
-
-// The marks of text direction come from Unicode's own list, and not from the program's.
-const unseen: List<Char> = chars_with("Bidi_Control") + ['\u{200b}', '\u{2060}', '\u{feff}']
 
 test "each control or format character in a name is dropped, replaced or kept" with scenarios {
   var typed = List<Text>(), shown = List<Text>()
@@ -178,40 +168,5 @@ test "unseen marks change nothing, wherever they are in whatever is typed" (
     plain = play(ticket, typed)
     expect play(ticket, marked.map(char => "{char}").join("")) == plain
     expect play(ticket, everywhere.join("")) == plain
-  })
-}
-
-// These come from Unicode's own list, and not from the program's.
-const spaces: List<Char> = chars_with("White_Space").filter(char => char != '\n')
-
-test "quit leaves at each kind of prompt, with any space beside it" with scenarios {
-  names = each("Ann, Bo, Cy, Di, Ed", "Ann, quit")
-  answers = each(
-    "",
-    "{names}\n\n",
-    "{names}\n\n1\n",
-    "{names}\n\n1\n{to_the_top}",
-    "{names}\n\n1\n{to_the_end}",
-  )
-  with_program(() => {
-    plain = play(3, "{answers}quit\n")
-    expect plain.ends_with(answer_to_quit)
-    for space in spaces {
-      expect play(3, "{answers}quit{space}\n") == plain
-      expect play(3, "{answers}{space}quit\n") == plain
-    }
-  })
-}
-
-test "whatever parts a name's words is a space at either end of every line" with scenarios {
-  space = each(spaces)
-
-  // The first ride has a blank line at every prompt, and the second has bets and a title.
-  day = "Ann Lee, Bo\n\n\n{to_the_end}again\n2\n2 on 1\n{to_the_top}your\n\nagain"
-  spaced = day.split('\n').map(line => " {line} ".replace(" ", "{space}"))
-  with_program(() => {
-    plain = play(3, day)
-    expect rides_in(plain).size == 2 and rides_in(plain)[1].starts_with("4 =")
-    expect play(3, spaced.join("\n")) == plain
   })
 }
