@@ -89,6 +89,15 @@ test "'&', or 'and' inside a word, separates nothing" with scenarios {
   })
 }
 
+test "a semicolon or a Chinese comma separates nothing" with scenarios {
+  with_program(() => {
+    output = play(3, "Ann; Bo\n李白，杜甫\n")
+    expect at_the_doors(output) == [aboard(1), aboard(2)]
+    expect read_ride(output, ["Ann; Bo", "李白，杜甫"]).pages[0].rows
+      == [["1.", "Ann; Bo", "72 words", "1 to 1"], ["2.", "李白，杜甫", "76 words", "1 to 1"]]
+  })
+}
+
 test "a line of separators boards nobody, and leaves the doors open" with scenarios {
   with_program(() => {
     expect at_the_doors(play(3, "{each(" and ", ",", "and,AND")}\nAnn, Bo\n"))

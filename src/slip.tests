@@ -1,6 +1,6 @@
 // Typing a bet: how a line is read, and then the same at the steward's prompt.
 import server/scenarios
-import ./page { names_settled, read_ride }
+import ./page { names_on_card, names_settled, read_ride }
 import ./player { CarSize, awkward_names, boarding, five, play, ride_of, with_program }
 import ./speeches { not_a_runner, not_a_stake, placed }
 
@@ -113,6 +113,30 @@ test "a number is taken as the steward prints it, for a runner but not for a sta
       not_a_stake(4),
     ]
     expect names_settled(play(3, "No. 2, Ann, Bo\n\nNo. 2\n")) == ["No. 2"]
+  })
+}
+
+test "a full stop after a list is part of the last name, and of a bet on him" with scenarios {
+  with_program(() => {
+    output = play(3, "Ann, Bo, Cy.\n\nCy\nCy.\n")
+    expect names_on_card(output) == ["Ann", "Bo", "Cy."]
+    expect read_ride(output, names_on_card(output), 2).pages[0].answers
+      == [not_a_runner(3), "STEWARD: One barley sugar on Cy. That's at 2 to 1, and leaves you 9."]
+  })
+}
+
+test "a plain i doesn't match the Turkish capital" with scenarios {
+  with_program(() => {
+    ride = read_ride(play(3, "İpek, Ann\n\nipek\nİPEK\n"), ["İpek", "Ann"])
+    expect ride.pages[0].answers == [not_a_runner(2), placed(1, "İpek", 1, 9)]
+  })
+}
+
+test "half a bet is refused, and a stake or a number may have a plus sign" with scenarios {
+  with_program(() => {
+    ride = read_ride(play(3, "{boarding(five)}all\non Ann\n3 on\n+2 on No. +2\n"), five, 1)
+    expect ride.pages[0].answers
+      == [not_a_runner(5), not_a_stake(10), not_a_runner(5), placed(2, "Bo", 4, 8)]
   })
 }
 

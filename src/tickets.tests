@@ -1,8 +1,9 @@
 // Which ride a ticket gives, and which ticket comes next.
 import crc
 import server/scenarios { run_command }
-import ./page { names_on_card, names_settled, rides_in }
-import ./player { play, to_the_end, with_program }
+import ./page { names_on_card, names_settled, read_ride, rides_in }
+import ./player { boarding, play, to_the_end, with_program }
+import ./speeches { in_purse }
 
 test "a ticket has to be a number" with scenarios {
   with_program(() => { expect run_command("--ticket goose").exit_code == 2 })
@@ -42,6 +43,17 @@ test "a ticket keeps the complaints, drifting words, commentary and poem that it
   })
 }
 
+test "a ticket has its own strangers, whose names give another ride if they're typed"
+    with scenarios {
+  names: List<Text> = ["Montague", "Lavinia", "Fitzroy", "Jocelyn", "Desmond"]
+  with_program(() => {
+    output = play(3, "")
+    ground = read_ride(output, names).pages[0]
+    expect names_on_card(output) == names and ground.counts() == [75, 74, 79, 86, 72]
+    expect read_ride(play(3, boarding(names)), names).pages[0].complaints != ground.complaints
+  })
+}
+
 test "strangers ride again, and after the largest ticket comes 0" with scenarios {
   with_program(() => {
     output = play(Int.max_value(), "Ann\n\n\n{to_the_end}again\n")
@@ -52,5 +64,15 @@ test "strangers ride again, and after the largest ticket comes 0" with scenarios
 
     fresh = play(0, names.join(", "))
     expect names_settled(second) == names_settled(fresh) and page.story(second) == page.story(fresh)
+  })
+}
+
+test "README.md's example runs as shown" with scenarios {
+  with_program(() => {
+    ride = read_ride(play(11, "Ann, Bo, Cy, Di\n\nCy\n"), ["Ann", "Bo", "Cy", "Di"], 2)
+    expect ride.pages[4].complaints[..2] == ["One is alone.", "Take my moustache."]
+    expect ride.row(4, 0)[..3] == ["1st", "Ann", "3"] and ride.row(4, 1)[..3] == ["1st", "Bo", "3"]
+    expect ride.bets == ["1 on Cy at 3 to 1 came 4th returns 0"] and ride.purse == in_purse(9)
+    expect ride.title() == "FOR MY CACTUS"
   })
 }

@@ -7,7 +7,9 @@ import ./player {
   CarSize, awkward_names, boarding, curled, five, names_with_apostrophes, play, recased, ride_of,
   to_the_top, with_program,
 }
-import ./speeches { farewell, no_words, not_dropped, offer, title_prompt, too_long, used_up }
+import ./speeches {
+  farewell, in_purse, no_words, not_dropped, offer, title_prompt, too_long, used_up,
+}
 
 test words_in {
   "Nobody   UNDERSTANDS, bo !" => ["NOBODY", "UNDERSTANDS", "BO"]
@@ -172,6 +174,14 @@ test "a bet that's typed at the top isn't taken" with scenarios {
     refusal = "{not_dropped("ED")}\n{title_prompt}"
     expect output
       == play(3, "{boarding(five)}Ann\n").replace(title_prompt, "{title_prompt}{refusal}")
+  })
+}
+
+test "a runner's name at the top is a title, and no bet" with scenarios {
+  with_program(() => {
+    ride = read_ride(suggest("Di\n"), five)
+    expect ride.title() == "DI"
+    expect ride.bets == ["1 on Ed at 4 to 1 came 1st returns 5"] and ride.purse == in_purse(14)
   })
 }
 

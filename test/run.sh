@@ -15,6 +15,12 @@ grep -q '^Cy, to Bo:' out
 "$PROGRAM" --help > out
 grep -q -- --ticket out
 
+# A folder can't be read as input.
+code=0
+"$PROGRAM" --ticket 3 < . > out 2> errors || code=$?
+test "$code" = 1
+grep -q '^complaints:' errors
+
 # There's no limit on names, so try far more than there are voices.
 seq -f 'Rider%g' 2000 | "$PROGRAM" > out
 test "$(grep -c '^Rider[0-9]*, .*to .*:$' out)" = 10000
