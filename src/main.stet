@@ -3,8 +3,10 @@ import cli
 import io
 import unicode
 import ./cabin
+import ./commentary
 import ./complaint { top }
 import ./dealer { Dealer }
+import ./english
 import ./poem { Poem }
 import ./purse { Bet, Purse }
 import ./quarrel { Passenger }
@@ -71,7 +73,7 @@ fn board(edit input: io.Reader, edit dealer: Dealer) -> Roster {
 
   strangers = roster.make_up_numbers(edit dealer.rng)
   if not strangers.is_empty() {
-    show(screen.steward_says("We can't go up half empty. In you get: {steward.listed(strangers)}."))
+    show(screen.steward_says("We can't go up half empty. In you get: {english.listed(strangers)}."))
   }
 
   roster
@@ -166,7 +168,7 @@ fn ride(roster: Roster, edit purse: Purse, edit input: io.Reader, edit dealer: D
     show(screen.quarrel(passengers, stop))
     view = cabin.view(passengers, stop, edit dealer)
     show(screen.drifting(view, edit dealer.rng))
-    show(screen.steward_says(steward.commentary(passengers, stop, backed, edit dealer)))
+    show(screen.steward_says(commentary.speech(passengers, stop, backed, edit dealer)))
     show(screen.standings(passengers, stop, purse))
   }
 

@@ -4,6 +4,7 @@ import unicode
 import unicode/wrapping
 import ./cabin
 import ./complaint { Stop }
+import ./english { ordinal }
 import ./poem { Poem }
 import ./purse { Purse, Settled }
 import ./quarrel { Passenger }
@@ -104,7 +105,7 @@ pub fn standings(passengers: [Passenger], stop: Stop, purse: Purse) -> Text {
   var rows = List<List<Text>>()
   for runner in race.standings(passengers, stop) {
     passenger = passengers[runner.seat]
-    var row: List<Text> = [steward.ordinal(runner.place), passenger.name, "{runner.words}"]
+    var row: List<Text> = [ordinal(runner.place), passenger.name, "{runner.words}"]
     if odds is some(offered) {
       row.append(["No. {runner.seat + 1}", "{offered[runner.seat]} to 1"])
     } else {
@@ -126,7 +127,7 @@ pub fn reckoning(passengers: [Passenger], results: [Settled], sugars: Int) -> Te
     finish = match result.outcome {
       :won(1) => "came 1st"
       :won(sharing) => "came 1st, in a dead heat of {sharing}"
-      :lost(place) => "came {steward.ordinal(place)}"
+      :lost(place) => "came {ordinal(place)}"
     }
 
     name = passengers[bet.seat].name

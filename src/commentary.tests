@@ -42,16 +42,6 @@ test news_of_bet {
   1, 2 => "bet slips"
 }
 
-test ordinal {
-  1   => "1st"
-  3   => "3rd"
-  12  => "12th"
-  22  => "22nd"
-  111 => "111th"
-}
-
-expect listed(["Ann", "Bo", "Cy"]) == "Ann, Bo and Cy"
-
 // A model of the call, which takes its figures from the words on the page.
 
 // If the speech goes on with a line on this topic that fits the facts, this moves past it.
