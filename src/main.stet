@@ -6,7 +6,6 @@ import ./cabin
 import ./commentary
 import ./complaint { top }
 import ./dealer { Dealer }
-import ./english
 import ./poem { Poem }
 import ./purse { Bet, Purse }
 import ./quarrel { Passenger }
@@ -49,23 +48,13 @@ fn listen(edit input: io.Reader) -> Text {
 }
 
 fn board(edit input: io.Reader, edit dealer: Dealer) -> Roster {
-  Console.print(
-    screen.steward_says(
-      "Who is travelling? Give me names, with commas, \"and\" or a line each, and then a blank line "
-        + "to close the doors. A couple joined by \"&\" ride as one. Four to six is a good crush. Say "
-        + "quit at any time to take the stairs."
-    )
-  )
-
+  Console.print(screen.steward_says(steward.invite_names()))
   var roster = Roster.new()
   loop {
     line = listen(edit input)
     if line.is_empty() { break }
     for refusal in roster.board(line) {
-      Console.print(screen.steward_says(match refusal {
-        :pronoun(name) => "I can't put \"{name}\" on the card. A name, if you please."
-        :already_aboard(name) => "We already have {name} aboard."
-      }))
+      Console.print(screen.steward_says(steward.refuse_name(refusal)))
     }
 
     Console.print("({roster.names.size} aboard. More names, or a blank line to close the doors.)")
@@ -73,7 +62,7 @@ fn board(edit input: io.Reader, edit dealer: Dealer) -> Roster {
 
   strangers = roster.make_up_numbers(edit dealer.rng)
   if not strangers.is_empty() {
-    show(screen.steward_says("We can't go up half empty. In you get: {english.listed(strangers)}."))
+    show(screen.steward_says(steward.board_strangers(strangers)))
   }
 
   roster
@@ -214,7 +203,7 @@ fn main() -> u8 {
   options = cli.read<Options>("complaints") catch e { return cli.report(e) }
   spend_day(options.ticket else Random.below(1_000_000)) catch e {
     match e {
-      Quit(_) => Console.print(screen.steward_says("Mind the step. It is a long one."))
+      Quit(_) => Console.print(screen.steward_says(steward.answer_quit()))
       io.Error(reason) => return io.report(1, "complaints: {reason}")
     }
   }

@@ -135,8 +135,8 @@ pub fn reckoning(passengers: [Passenger], results: [Settled], sugars: Int) -> Te
   })
 
   [
-    steward_says("Weighed in, so far as anybody can be. Here are your bets."),
+    steward_says(steward.introduce_bets()),
     indented_table(rows, [:right, :left, :right]),
-    steward_says("You have {steward.sugars(sugars)} in your purse."),
+    steward_says(steward.report_purse(sugars)),
   ].join("\n\n")
 }

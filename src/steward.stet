@@ -1,10 +1,30 @@
-// The steward's fixed speeches. His call of the race is in commentary.stet.
+// All of the steward's fixed speeches, in the order of a day. His call of the race is in
+// commentary.stet.
 import ./complaint { with_mark }
+import ./english { listed }
 import ./purse { Bet, Ending, fare_home }
+import ./roster
 import ./slip
 import ./title
 
-pub fn sugars(count: Int) -> Text { count.with_noun("barley sugar") }
+fn sugars(count: Int) -> Text { count.with_noun("barley sugar") }
+
+pub fn invite_names() -> Text {
+  "Who is travelling? Give me names, with commas, \"and\" or a line each, and then a blank line "
+    + "to close the doors. A couple joined by \"&\" ride as one. Four to six is a good crush. Say "
+    + "quit at any time to take the stairs."
+}
+
+pub fn refuse_name(refusal: roster.Refusal) -> Text {
+  match refusal {
+    :pronoun(name) => "I can't put \"{name}\" on the card. A name, if you please."
+    :already_aboard(name) => "We already have {name} aboard."
+  }
+}
+
+pub fn board_strangers(names: [Text]) -> Text {
+  "We can't go up half empty. In you get: {listed(names)}."
+}
 
 pub fn invite_first_bet(left: Int) -> Text {
   "You have {sugars(left)}, and the fare home is {fare_home}. Who will end up with the fewest "
@@ -25,6 +45,10 @@ pub fn repeat_bet(bet: Bet, name: Str, left: Int) -> Text {
   stake = if bet.stake == 1 { "One barley sugar" } else { sugars(bet.stake) }
   "{with_mark("{stake} on {name}", ".")} That's at {bet.odds} to 1, and leaves you {left}."
 }
+
+pub fn introduce_bets() -> Text { "Weighed in, so far as anybody can be. Here are your bets." }
+
+pub fn report_purse(left: Int) -> Text { "You have {sugars(left)} in your purse." }
 
 pub fn refuse_title(refusal: title.Refusal) -> Text {
   match refusal {
@@ -54,3 +78,5 @@ pub fn farewell(ending: Ending, rides: Int, left: Int) -> Text {
         + "lost property. Somebody may claim you."
   }
 }
+
+pub fn answer_quit() -> Text { "Mind the step. It is a long one." }
