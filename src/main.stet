@@ -70,14 +70,14 @@ fn board(edit input: io.Reader, edit dealer: Dealer) -> Roster {
 
 // Places the bet on a line and repeats it, or else says what's wrong.
 fn take_bet(line: Str, roster: Roster, odds: [Odds], edit purse: Purse) {
-  place(slip.read(line, roster, purse.sugars), roster, odds, edit purse) catch refusal {
+  place_bet(slip.read(line, roster, purse.sugars), roster, odds, edit purse) catch refusal {
     Console.print(screen.steward_says(steward.refuse_bet(refusal, roster.names.size, purse.sugars)))
   }
 }
 
-fn place(wanted: Slip, roster: Roster, odds: [Odds], edit purse: Purse) {
+fn place_bet(wanted: Slip, roster: Roster, odds: [Odds], edit purse: Purse) {
   bet = Bet { seat: wanted.seat, stake: wanted.stake, odds: odds[wanted.seat] }
-  if not purse.place(bet) { fail slip.Refusal.bad_stake }
+  if not purse.place_bet(bet) { fail slip.Refusal.bad_stake }
   show(screen.steward_says(steward.repeat_bet(bet, roster.names[bet.seat], purse.sugars)))
 }
 
@@ -95,7 +95,7 @@ fn take_first_bet(
   while purse.open.is_empty() {
     line = listen(edit input)
     if line.is_empty() {
-      place(Slip { seat: tip, stake: 1 }, roster, odds, edit purse) catch _ {
+      place_bet(Slip { seat: tip, stake: 1 }, roster, odds, edit purse) catch _ {
         panic("nobody rides with an empty purse")
       }
     } else {

@@ -34,7 +34,7 @@ pub fn Purse.new() -> Purse {
 }
 
 // Returns false, and takes nothing, if the stake is more than there is.
-pub fn Purse.place(edit self, bet: Bet) -> Bool {
+pub fn Purse.place_bet(edit self, bet: Bet) -> Bool {
   claim result == (bet.stake <= old @sugars)
   claim @sugars == if result { old @sugars - bet.stake } else { old @sugars }
   claim @open == if result { old @open + [bet] } else { old @open }

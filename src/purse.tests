@@ -19,9 +19,9 @@ test "a dead heat divides a return, and rounds it down, but never to nothing" {
 
 test "a stake leaves the purse at once, unless it's more than there is" {
   var purse = Purse.new()
-  expect not purse.place(Bet { seat: 0, stake: 11, odds: 1 }) and purse.sugars == 10
-  expect purse.place(Bet { seat: 0, stake: 10, odds: 1 }) and purse.sugars == 0
-  expect not purse.place(Bet { seat: 0, stake: 1, odds: 1 }) and purse.open.size == 1
+  expect not purse.place_bet(Bet { seat: 0, stake: 11, odds: 1 }) and purse.sugars == 10
+  expect purse.place_bet(Bet { seat: 0, stake: 10, odds: 1 }) and purse.sugars == 0
+  expect not purse.place_bet(Bet { seat: 0, stake: 1, odds: 1 }) and purse.open.size == 1
 }
 
 test "the steward explains the purse, the fare and the stakes" with scenarios {
