@@ -104,13 +104,13 @@ test "each sentence only has slots that are filled where it's spoken" {
 }
 
 test "every preamble changes on the way up, and has gone by the top" {
-  for preamble in preambles() { expect 2 <= preamble.rungs <= top }
+  for preamble in preambles() { expect 2 <= preamble.rungs.size <= top }
 }
 
 // These are the slips that leaving words out is likeliest to cause.
 test "every rung is a finished sentence, with no stranded article or doubled word" {
   for each in spoken_by_passengers() {
-    for rung in 0..each.rungs {
+    for rung in 0..each.rungs.size {
       tokens = each.tokens.filter(token => token.marks.size > rung)
       expect tokens[tokens.size - 1].marks[rung] is "." | "?" | "!"
       for at, token in tokens {
@@ -174,7 +174,7 @@ const fragments: List<Str> = [
 fn every_sentence() -> List<List<Text>> {
   var sentences = List<List<Text>>(), words = List<Text>()
   for each in spoken_by_passengers() {
-    for rung in 0..each.rungs {
+    for rung in 0..each.rungs.size {
       for token in each.tokens {
         mark = token.marks.get(rung) else continue
         words.push(token.text)
@@ -217,7 +217,7 @@ fn is_third_person(verb: Str) -> Bool { verb.ends_with("s") and verb is not "was
 
 // The words of every rung, each with its mark.
 fn rungs_of(ladders: [Ladder]) -> List<List<Text>> {
-  ladders.flat_map(each => List.filled_by(each.rungs, rung => {
+  ladders.flat_map(each => List.filled_by(each.rungs.size, rung => {
     each.tokens.filter_map(token => token.marks.get(rung).map(mark => token.text + mark))
   }))
 }
@@ -294,7 +294,8 @@ test "on every rung, at every pace, a name loses the just where it's spoken to" 
       choices[slot] = [slots[slot]]
     }
 
-    for paced in List.filled_by(sentence.rungs, rung => sentence.lingering(rung)) + [sentence] {
+    for paced in List.filled_by(sentence.rungs.size, rung => sentence.lingering(rung))
+        + [sentence] {
       for stop, rung in rungs_of([paced]).first_items(top + 1) {
         said = punctuate(paced.words(slots), stop)
         reading = written.read_sentence(said, rung.join(" "), choices)

@@ -151,9 +151,9 @@ fn answering(plots: [Plot], last: LastWord?) -> List<Plot> {
 
 // Sometimes holds a sentence back for a stop, which keeps the race open. It's still gone by the
 // top.
-fn pace(ladder: Ladder, edit dealer: Dealer) -> Ladder {
-  if ladder.rungs < top and dealer.rng.chance(0.3) {
-    ladder.lingering(dealer.rng.below(ladder.rungs))
+fn pace(take ladder: Ladder, edit dealer: Dealer) -> Ladder {
+  if ladder.rungs.size < top and dealer.rng.chance(0.3) {
+    ladder.lingering(dealer.rng.below(ladder.rungs.size))
   } else {
     ladder
   }

@@ -84,7 +84,7 @@ fn last_rung(plot: Plot) -> Text {
 test "a sentence is sometimes held back for a stop" {
   var dealer = Dealer.new(0)
   sentence = Ladder.parse(["I do not care.", "I care."])
-  expect Set.of(List.filled_by(50, _ => pace(sentence, edit dealer).rungs)) == Set.of([2, 3])
+  expect Set.of(List.filled_by(50, _ => pace(sentence, edit dealer).rungs.size)) == Set.of([2, 3])
 }
 
 test "on the page, each version is the last one with words removed" (ticket: Int, size: CarSize)
