@@ -8,9 +8,11 @@ pub const top = 4
 pub type Stop = Int where 0 <= it <= top
 pub type UpperStop = Int where 1 <= it <= top
 
+pub const punctuation = ascii_set(",.;:?!")
+
 // A word is whatever stands between spaces, and a mark can't hide another one.
 pub type Spelling = Text where it.size > 0 and it.bytes.all(byte => not byte.is_space())
-pub type Mark = Text where it is "" | "," | "." | ";" | ":" | "?" | "!"
+pub type Mark = Text where it.is_empty() or (it.size == 1 and punctuation.has(it[0]))
 
 // What separates a word from the next. Only a poem has anything but spaces.
 pub table Gap | text: Str {

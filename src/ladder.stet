@@ -10,7 +10,7 @@
 //
 // An @ marks a name that's being spoken to, which goes without its "the". So "I blame {other}." can
 // be followed by "I am single, {@other}.", where the Vicar's "the" falls like any other word.
-import ./complaint { Mark, Word }
+import ./complaint { Mark, Word, punctuation }
 import ./outline { Entry, Mistake }
 
 // A word, or a slot in braces, with the punctuation after it on each rung that it reaches.
@@ -27,8 +27,6 @@ data Written { text: Text, mark: Mark, is_spoken_to: Bool }
 
 // The phrase that fills each slot, by the slot's name.
 pub type Slots = Map<Text, Text>
-
-const punctuation = ascii_set(",.;:?!")
 
 fn slot_name(text: Str) -> Str? { (try text.strip_prefix("\{")).strip_suffix("}") }
 

@@ -3,6 +3,7 @@
 import printf
 import unicode
 import ./cabin
+import ./complaint { punctuation }
 import ./matching
 import ./poem { Poem, Tally, supply }
 import ./quarrel { Passenger }
@@ -11,11 +12,10 @@ import ./quarrel { Passenger }
 pub type Refusal = no_words | too_long | not_dropped(Text) | used_up(Text)
 
 pub const most_words = 4
-const closing_marks = ascii_set(",.:;?!")
 
 // How a word looks in a title. Marks alone come to nothing.
 fn in_capitals(word: Str) -> Text {
-  unicode.upper(matching.key(word.trim_end_chars(closing_marks)))
+  unicode.upper(matching.key(word.trim_end_chars(punctuation)))
 }
 
 fn words_in(line: Str) -> List<Text> {
