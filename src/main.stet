@@ -122,7 +122,7 @@ fn ask_for_title(edit input: io.Reader) -> Text {
 
 // Returns the poem that she'll read.
 fn take_title(take hers: Poem, passengers: [Passenger], edit input: io.Reader) -> Poem {
-  claim if succeeds { result.stanzas() == hers.stanzas() }
+  claim if succeeds { result.stanzas == hers.stanzas }
   claim if succeeds { result == hers or title.was_dropped(result, passengers) }
 
   var line = ask_for_title(edit input)
@@ -164,7 +164,7 @@ fn ride(roster: Roster, edit purse: Purse, edit input: io.Reader, edit dealer: D
   results = purse.settle(passengers)
   show(screen.reckoning(passengers, results, purse.sugars))
   Console.print("(Somebody small has a poem to read.)")
-  hers = poem.compose(passengers, edit dealer)
+  hers = Poem.of(poem.compose(passengers, edit dealer))
   show(screen.recital(take_title(hers, passengers, edit input)))
 }
 

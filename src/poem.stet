@@ -1,6 +1,6 @@
 // At the top, a child makes a poem out of the dropped words.
 import ./cabin
-import ./complaint { Gap, Word, is_printing_of, punctuate }
+import ./complaint { Gap, Word, punctuate, reads_as }
 import ./dealer { Dealer }
 import ./grammar
 import ./ladder { Ladder, Token }
@@ -8,16 +8,19 @@ import ./outline { Lexicon }
 import ./quarrel { Passenger }
 
 // Line breaks are kept as the gaps after words, so these are the poem's words and nothing else.
-pub data Poem { words: List<Word> } where words.all(word => word.marks.size > 0)
+// The title is kept as it's printed, in capitals, whoever chose it.
+pub data Poem { title: List<Word>, stanzas: List<Word> }
+  where title.all(word => word.marks.size > 0) and stanzas.all(word => word.marks.size > 0)
 
 // How many of each word there are.
 pub type Tally = Map<Text, Int>
 
 const parts: List<Text> = ["title", "opening", "middle", "turn", "ending"]
 
-pub fn compose(passengers: [Passenger], edit dealer: Dealer) -> Poem {
+// Returns the words that she picks for her title and her stanzas, spelled as they were dropped.
+pub fn compose(passengers: [Passenger], edit dealer: Dealer) -> List<Word> {
   claim every text: Text {
-    result.words.count(word => word.text == text)
+    result.count(word => word.text == text)
       <= passengers.sum(passenger => cabin.times_dropped(passenger, text))
   }
 
@@ -47,10 +50,10 @@ pub fn compose(passengers: [Passenger], edit dealer: Dealer) -> Poem {
     }
   }
 
-  Poem { words }
+  words
 }
 
-pub fn supply(adrift: Tally, text: Text) -> Int { adrift.get(text) else 0 }
+pub fn supply(counts: Tally, text: Text) -> Int { counts.get(text) else 0 }
 
 fn tally(words: [Text]) -> Tally {
   claim every text: Text { supply(result, text) == words.count_of(text) }
@@ -113,40 +116,33 @@ fn choose_word(token: Token, so_far: [Word], vocabulary: Lexicon, edit dealer: D
   }))
 }
 
-// The title runs up to the first blank line.
-fn Poem.title_size(self) -> Size {
-  last = @words.find_where(word => word.gap == :stanza) else return @words.size
-  last + 1
+// Her title runs up to the first blank line. Short of a last resort, it has only the grammar's own
+// words. ASCII capitals are enough for those, and let the claim say exactly what changes.
+pub fn Poem.of(words: [Word]) -> Poem {
+  require words.all(word => word.marks.size > 0)
+  claim result.title.size <= words.size and result.stanzas == words[result.title.size..]
+  claim every at, word in result.title { word.text == words[at].text.upper_ascii() }
+
+  size = words.find_where(word => word.gap == :stanza).map(last => last + 1) else words.size
+  title = words[..size].map(word => Word { ..word, text: word.text.upper_ascii() })
+  Poem { title, stanzas: words[size..] }
 }
 
-pub spec fn Poem.title(self) -> [Text] { @words[..@title_size()].map(word => Text(word.text)) }
+pub spec fn Poem.title_words(self) -> [Text] { @title.map(word => Text(word.text)) }
 
-// The words under the title.
-pub fn Poem.stanzas(self) -> [Word] { @words[@title_size()..] }
+// Takes words that are already in capitals.
+pub fn Poem.with_title(self, words: [Text]) -> Poem {
+  require words.size > 0
+  claim result.title_words() == words and result.stanzas == @stanzas
 
-pub fn Poem.with_title(self, title: [Text]) -> Poem {
-  require title.size > 0
-  claim result.title() == title and result.stanzas() == @stanzas()
-
-  var words = title.map(text => Word { text, marks: [""] })
-  break_line(edit words, :stanza)
-  words.extend(@stanzas())
-  Poem { words }
+  var title = words.map(text => Word { text, marks: [""] })
+  break_line(edit title, :stanza)
+  Poem { title, stanzas: @stanzas }
 }
 
-// The title comes first, in capitals, and there's a blank line between stanzas.
+// The title comes first, and there's a blank line between stanzas.
 pub fn Poem.text(self) -> Text {
-  spec printed = result.word_list()
-  claim printed.size == @words.size
-  claim every at, word in @words {
-    is_printing_of(printed[at], word.text) or is_printing_of(printed[at], word.text.upper_ascii())
-  }
+  claim reads_as(result.word_list(), (@title + @stanzas).map(word => Text(word.text)))
 
-  title_size = @title_size()
-  words = List.filled_by(@words.size, at => {
-    word = @words[at]
-    if at < title_size { Word { ..word, text: word.text.upper_ascii() } } else { word }
-  })
-
-  punctuate(words, 0)
+  punctuate(@title + @stanzas, 0)
 }

@@ -13,7 +13,8 @@ pub type Refusal = no_words | too_long | not_dropped(Text) | used_up(Text)
 
 pub const most_words = 4
 
-// How a word looks in a title. Marks alone come to nothing.
+// How a word looks in a suggested title, and how it's matched with those that were dropped. A name
+// may be in any script, so these are Unicode's capitals. Marks alone come to nothing.
 fn in_capitals(word: Str) -> Text {
   unicode.upper(matching.key(word.trim_end_chars(punctuation)))
 }
@@ -32,7 +33,7 @@ pub fn spare_words(hers: Poem, passengers: [Passenger]) -> Tally {
 
   var spare = Tally()
   for word in cabin.adrift(passengers) { spare.increment(in_capitals(word)) }
-  for word in hers.stanzas() { spare.get_or_insert(in_capitals(word.text), 0) -= 1 }
+  for word in hers.stanzas { spare.get_or_insert(in_capitals(word.text), 0) -= 1 }
   spare
 }
 
@@ -59,8 +60,9 @@ pub fn read(line: Str, spare: Tally) -> List<Text> {
 // Whether the title and the stanzas together use each of the title's words no more often than it
 // was dropped.
 pub spec fn was_dropped(titled: Poem, passengers: [Passenger]) -> Bool {
-  every text in titled.title() {
-    titled.title().count_of(text) + times_in_stanzas(titled, text) <= times_adrift(passengers, text)
+  every text in titled.title_words() {
+    titled.title_words().count_of(text) + times_in_stanzas(titled, text)
+      <= times_adrift(passengers, text)
   }
 }
 
@@ -69,5 +71,5 @@ spec fn times_adrift(passengers: [Passenger], text: Text) -> Int {
 }
 
 spec fn times_in_stanzas(verse: Poem, text: Text) -> Int {
-  verse.stanzas().count(word => in_capitals(word.text) == text)
+  verse.stanzas.count(word => in_capitals(word.text) == text)
 }

@@ -52,14 +52,12 @@ test "the stanzas take their words from what's spare, but her title doesn't" {
     passenger.complaint = Complaint.of(words) else panic("a word falls at every stop")
   }
 
-  hers = Poem {
-    words: [
-      Word { text: "King", marks: [""], gap: :stanza },
-      Word { text: "goose", marks: ["."], gap: :stanza },
-      Word { text: "king", marks: [","] },
-      Word { text: "goose", marks: ["."] },
-    ],
-  }
+  hers = Poem.of([
+    Word { text: "King", marks: [""], gap: :stanza },
+    Word { text: "goose", marks: ["."], gap: :stanza },
+    Word { text: "king", marks: [","] },
+    Word { text: "goose", marks: ["."] },
+  ])
 
   expect spare_words(hers, passengers) == Map.of_pairs([("KING", 3), ("JR", 2), ("GOOSE", 0)])
 }
