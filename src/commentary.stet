@@ -33,19 +33,17 @@ fn call(passengers: [Passenger], stop: UpperStop, backed: Size) -> List<Remark> 
     result[1].seats.has(seat) == (place_of(passenger, passengers, stop) == 1)
   }
 
-  before = race.standings(passengers, stop - 1)
-  now = race.standings(passengers, stop)
-  proof race.the_ends_are_lightest_and_heaviest(now, passengers, stop)
-  spec was = race.by_seat(before)
-  prove every seat in 0..passengers.size {
-    was[seat].words == words_left(passengers[seat], stop - 1)
+  before = race.field(passengers, stop - 1)
+  now = race.field(passengers, stop)
+  prove every runner in now {
+    if runner.place == 1 {
+      every rival in passengers { words_left(rival, stop) >= runner.words }
+    }
   }
 
-  prove every seat, passenger in passengers {
-    any runner in now {
-      runner.seat == seat
-        and runner.words == words_left(passenger, stop)
-        and runner.place == place_of(passenger, passengers, stop)
+  prove every runner in now {
+    if runner.place == now.size {
+      every rival in passengers { words_left(rival, stop) <= runner.words }
     }
   }
 
@@ -78,12 +76,14 @@ spec fn is_true_of(
   }
 }
 
+// Both fields are in the order of the seats.
 fn remarks(before: [Runner], now: [Runner], stop: UpperStop, backed: Size) -> List<Remark> {
   var said: List<Remark> = [Remark { topic: "stop {stop}", seats: [backed] }]
   leaders = seats_in_place(now, 1)
+  fewest = now[leaders[0]].words
   if stop == top {
     topic = if leaders.size == 1 { "wins" } else { "dead heat" }
-    return said + [Remark { topic, seats: leaders, words: now[0].words }]
+    return said + [Remark { topic, seats: leaders, words: fewest }]
   }
 
   topic = if leaders.size > 1 {
@@ -94,20 +94,21 @@ fn remarks(before: [Runner], now: [Runner], stop: UpperStop, backed: Size) -> Li
     "takes the lead"
   }
 
-  said.push(Remark { topic, seats: leaders, words: now[0].words })
+  said.push(Remark { topic, seats: leaders, words: fewest })
 
-  was = race.by_seat(before)
-  mover = now.max_by(runner => was[runner.seat].words - runner.words) else panic("nobody runs")
-  shed = was[mover.seat].words - mover.words
+  // Of those who shed the most, he names the lightest.
+  mover = now.max_by(runner => (before[runner.seat].words - runner.words, -runner.words))
+    else panic("nobody runs")
+
+  shed = before[mover.seat].words - mover.words
   said.push(Remark { topic: "sheds the most", seats: [mover.seat], words: shed })
 
-  last = now[now.size - 1]
-  if last.place == now.size and last.seat != backed and last.seat != mover.seat {
-    said.push(Remark { topic: "trails", seats: [last.seat], words: last.words })
+  if seats_in_place(now, now.size) is [last] and last != backed and last != mover.seat {
+    said.push(Remark { topic: "trails", seats: [last], words: now[last].words })
   }
 
-  place = race.runner_in(now, backed).place
-  said + [Remark { topic: news_of_bet(was[backed].place, place), seats: [backed], place }]
+  place = now[backed].place
+  said + [Remark { topic: news_of_bet(before[backed].place, place), seats: [backed], place }]
 }
 
 fn seats_in_place(runners: [Runner], place: Int) -> List<Size> {

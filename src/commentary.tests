@@ -12,7 +12,7 @@ fn field(rows: [(Size, Int, Int)]) -> List<Runner> {
 
 test "the steward notices a new leader, the biggest move, the straggler and the bet" {
   before = field([(0, 40, 1), (1, 50, 2), (2, 60, 3)])
-  now = field([(1, 10, 1), (0, 30, 2), (2, 55, 3)])
+  now = field([(0, 30, 2), (1, 10, 1), (2, 55, 3)])
   expect remarks(before, now, 2, 0)[1..] == [
     Remark { topic: "takes the lead", seats: [1], words: 10 },
     Remark { topic: "sheds the most", seats: [1], words: 40 },
@@ -27,6 +27,12 @@ test "a tie is a shared lead on the way, and a dead heat at the top" {
   expect remarks(before, now, 3, 1).map(remark => remark.topic)
     == ["stop 3", "share the lead", "sheds the most", "bet leads"]
   expect remarks(before, now, 4, 1)[1] == Remark { topic: "dead heat", seats: [0, 1], words: 3 }
+}
+
+test "of those who shed the most, the lightest is named, and then the first seated" {
+  before = field([(0, 30, 3), (1, 20, 1), (2, 20, 1)])
+  now = field([(0, 25, 3), (1, 15, 1), (2, 15, 1)])
+  expect remarks(before, now, 1, 0)[2] == Remark { topic: "sheds the most", seats: [1], words: 5 }
 }
 
 test "only somebody who led alone keeps the lead" {

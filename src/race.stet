@@ -5,8 +5,6 @@ import ./quarrel { Passenger }
 // Runners with the same number of words share a place.
 pub data Runner { seat: Size, words: Int, place: Int }
 
-pub fn weight(passenger: Passenger, stop: Stop) -> Int { passenger.complaint.word_count(stop) }
-
 pub spec fn words_left(passenger: Passenger, stop: Stop) -> Int {
   passenger.complaint.version(stop).size
 }
@@ -30,64 +28,39 @@ pub spec fn are_standings(runners: [Runner], passengers: [Passenger], stop: Stop
     and every at in 1..runners.size { runners[at - 1].words <= runners[at].words }
 }
 
+// Returns everybody's count and place, in the order of their seats.
+pub fn field(passengers: [Passenger], stop: Stop) -> List<Runner> {
+  claim result.size == passengers.size
+  claim every seat, runner in result {
+    runner.seat == seat
+      and runner.words == words_left(passengers[seat], stop)
+      and runner.place == place_of(passengers[seat], passengers, stop)
+  }
+
+  rank(passengers.map(passenger => passenger.complaint.word_count(stop)))
+}
+
+fn rank(word_counts: [Int]) -> List<Runner> {
+  claim result.size == word_counts.size
+  claim every seat, runner in result {
+    runner.seat == seat
+      and runner.words == word_counts[seat]
+      and runner.place == 1 + word_counts.count(each => each < runner.words)
+  }
+
+  sorted = word_counts.sorted()
+  List.filled_by(word_counts.size, seat => Runner {
+    seat,
+    words: word_counts[seat],
+    place: 1 + sorted.partition_point(each => each < word_counts[seat]),
+  })
+}
+
 // Returns the lightest first, and ties in the order of their seats.
 pub fn standings(passengers: [Passenger], stop: Stop) -> List<Runner> {
   claim are_standings(result, passengers, stop)
 
-  rank(passengers.map(passenger => weight(passenger, stop)))
-}
-
-fn rank(weights: [Int]) -> List<Runner> {
-  claim result.size == weights.size
-  claim every seat in 0..weights.size {
-    any runner in result { runner.seat == seat }
-  }
-
-  claim every runner in result {
-    runner.seat < weights.size
-      and runner.words == weights[runner.seat]
-      and runner.place == 1 + weights.count(each => each < runner.words)
-  }
-
-  claim every at in 1..result.size { result[at - 1].words <= result[at].words }
-
-  sorted = weights.sorted()
-  List
-    .filled_by(weights.size, seat => Runner {
-      seat,
-      words: weights[seat],
-      place: 1 + sorted.partition_point(each => each < weights[seat]),
-    })
-    .sorted_by(runner => runner.words)
-}
-
-pub fn by_seat(runners: [Runner]) -> List<Runner> {
-  require runners.all(runner => runner.seat < runners.size)
-  claim result.size == runners.size
-  claim every runner in runners {
-    result[runner.seat].seat == runner.seat and runners.has(result[runner.seat])
-  }
-
-  var seated = copy runners
-  for runner in runners { seated[runner.seat] = runner }
-
-  seated
-}
-
-pub proof fn the_ends_are_lightest_and_heaviest(
-  runners: [Runner],
-  passengers: [Passenger],
-  stop: Stop,
-) {
-  require runners.size > 0, are_standings(runners, passengers, stop)
-
-  spec (least, most) = (runners[0].words, runners[runners.size - 1].words)
-  claim every rival in passengers { least <= words_left(rival, stop) <= most }
-  claim every runner in runners { (runner.place == 1) == (runner.words == least) }
-}
-
-pub fn runner_in(runners: [Runner], seat: Size) -> Runner {
-  runners.first_where(runner => runner.seat == seat) else panic("every seat has a runner")
+  field(passengers, stop).sorted_by(runner => runner.words)
 }
 
 // How many have nobody ahead of them at the top.
@@ -110,10 +83,9 @@ pub fn outcome(passengers: [Passenger], seat: Size) -> Outcome {
   // Nobody is told that they lost by coming first.
   claim if result is :lost(place) { place >= 2 }
 
-  words = weight(passengers[seat], top)
-  ahead = passengers.count(rival => weight(rival, top) < words)
-  if ahead > 0 { return :lost(ahead + 1) }
-  :won(passengers.count(rival => weight(rival, top) == words))
+  finish = field(passengers, top)
+  if finish[seat].place > 1 { return :lost(finish[seat].place) }
+  :won(finish.count(runner => runner.place == 1))
 }
 
 // No bet is taken at the top.
@@ -147,8 +119,7 @@ pub fn prices(passengers: [Passenger], stop: BettingStop) -> List<Odds> {
     }
   }
 
-  by_seat(standings(passengers, stop))
-    .map(runner => odds_against(passengers.size - 1, runner.place == 1, stop))
+  field(passengers, stop).map(runner => odds_against(passengers.size - 1, runner.place == 1, stop))
 }
 
 table odds_against(rivals: Odds, leads: Bool, stop: BettingStop) -> Odds {

@@ -5,7 +5,7 @@ import ./player { CarSize, awkward_names, ride_of, with_program }
 
 test "ties share a place, and the next place is skipped" {
   expect rank([5, 2, 9, 2]).map(runner => (runner.seat, runner.place))
-    == [(1, 1), (3, 1), (0, 3), (2, 4)]
+    == [(0, 3), (1, 1), (2, 4), (3, 1)]
 }
 
 test odds_against {

@@ -86,7 +86,7 @@ fn indented_table(rows: [List<Text>], alignments: [unicode.Align]) -> Text {
 pub fn race_card(passengers: [Passenger]) -> Text {
   odds = race.prices(passengers, 0)
   var rows = List<List<Text>>()
-  for runner in race.by_seat(race.standings(passengers, 0)) {
+  for runner in race.field(passengers, 0) {
     words = runner.words.with_noun("word", "words")
     rows.push([
       "{runner.seat + 1}.",
