@@ -30,8 +30,8 @@ None.
 
 ## Other rules that a player would notice
 ### Boarding and typing
-- Any number may ride. With fewer than two names, the steward fills the car to five with strangers.
-  Choosing them uses the ticket's luck, so typing the same five gives another ride.
+- Any number may ride. Choosing strangers uses the ticket's luck, so typing the same five names
+  gives another ride.
 - Names that differ only in case or extra spaces are the same passenger, who boards once.
 - "and" separates names when it has a space, a comma or an end of the line on each side. Empty
   pieces are skipped, and a line of separators alone isn't blank.
@@ -40,11 +40,8 @@ None.
 - All of Unicode's white space, such as a tab, U+00A0 or U+3000, counts as a space at every prompt,
   both between words and at either end of the line. A line that holds nothing but spaces and the
   unseen marks that README.md lists is blank.
-- When the input ends, every remaining prompt is answered with a blank line, so the ride finishes,
-  and then the day.
 
 ### The complaints
-- There are four stops above the ground, the last of which is the top.
 - Passengers speak in the order they were named, in exchanges of two or three. On the ground,
   everybody but the first takes up the last speaker's insult, and appeals to a grander authority.
   At the top, replies and interruptions answer within their own exchange.
@@ -64,8 +61,7 @@ None.
 - The steward repeats a bet with its odds and what's left. He refuses one for an unknown runner, or
   for a stake that isn't from 1 to what I have, takes nothing and asks again. If both are wrong, he
   speaks of the runner.
-- A blank line for a ride's first bet puts one on the steward's tip, which is random. His commentary
-  follows the runner backed first.
+- The steward's tip is random. His commentary follows the runner backed first.
 - The car waits for a blank line even when my purse is empty. No bet is taken at the top, where a
   line is read as a title.
 - The standings show my stake only beside the runners that I've backed on this ride.
@@ -75,8 +71,7 @@ None.
   of rides and my purse.
 
 ### The poem
-- The poem has a title and four stanzas. If the child runs short of words, a stanza may be a single
-  one.
+- If the child runs short of words, a stanza may be a single one.
 - A word of my title stands for any dropped word that differs only in case, in how an accent or an
   apostrophe was typed, or in the marks at its end, so "jr" is the "Jr." of "Bo Jr.". The words of
   her own title are free for mine.

@@ -1,5 +1,5 @@
 // Reads a ride from what was printed, as a player would. This shares no code with the program, so
-// that the tests in main.tests can judge the program by it.
+// that the other tests can judge the program by it.
 import unicode
 
 // One stop as it's printed, with each paragraph joined into one line. On the ground, `rows` is the

@@ -1,7 +1,7 @@
 // Which ride a ticket gives, and which ticket comes next.
 import crc
 import server/scenarios { run_command }
-import ./page { names_on_card, names_settled, read_ride, rides_in }
+import ./page { names_on_card, names_settled, read_ride, rides_in, unwrapped }
 import ./player { boarding, play, to_the_end, with_program }
 import ./speeches { in_purse }
 
@@ -71,8 +71,14 @@ test "README.md's example runs as shown" with scenarios {
   with_program(() => {
     ride = read_ride(play(11, "Ann, Bo, Cy, Di\n\nCy\n"), ["Ann", "Bo", "Cy", "Di"], 2)
     expect ride.pages[4].complaints[..2] == ["One is alone.", "Take my moustache."]
-    expect ride.row(4, 0)[..3] == ["1st", "Ann", "3"] and ride.row(4, 1)[..3] == ["1st", "Bo", "3"]
+    expect ride.pages[4].rows.map(row => row.join(" ")) == [
+      "1st Ann 3 plain loneliness",
+      "1st Bo 3 a gift",
+      "3rd Di 5 gratitude",
+      "4th Cy 6 a compliment <- your bet: 1",
+    ]
     expect ride.bets == ["1 on Cy at 3 to 1 came 4th returns 0"] and ride.purse == in_purse(9)
     expect ride.title() == "FOR MY CACTUS"
+    expect unwrapped(ride.stanzas()).starts_with("I am a long minute. I have no insolence.")
   })
 }
